@@ -1,0 +1,3 @@
+# Climber Check Call Monitor
+
+A server that checks on climbers, and tells a coordinator when one goes quiet.

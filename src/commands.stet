@@ -1,0 +1,34 @@
+// The lines that a coordinator sends, and the lines that they get back.
+import ./station { Standing }
+import ./terms { Interval, Name, Secret }
+
+pub type Command =
+  | register(name: Name, interval: Interval, secret: Secret)
+  | remove(name: Name)
+  | status
+
+pub type Mistake = bad_command | bad_name | bad_interval | bad_secret
+
+// Returns the token.
+pub fn parse_login(line: [u8]) -> Text? {
+  ["login", token] = (try line.utf8()).words().list()[..] else return none
+  token
+}
+
+pub fn parse(line: [u8]) -> Command fails Mistake {
+  text = line.utf8() else fail :bad_command
+  match text.words().list() {
+    ["register", name, interval, secret] => :register(
+      terms.parse_name(name) else fail :bad_name,
+      terms.parse_interval(interval) else fail :bad_interval,
+      terms.parse_secret(secret) else fail :bad_secret,
+    )
+    ["remove", name] => :remove(terms.parse_name(name) else fail :bad_name)
+    ["status"] => :status
+    else => fail :bad_command
+  }
+}
+
+pub fn standing_line(standing: Standing) -> Text {
+  "climber {standing.name} {standing.interval.seconds()}\n"
+}

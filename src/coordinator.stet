@@ -1,0 +1,77 @@
+// Handles one coordinator's connection. It starts with a login, and then each line is a command.
+import net
+import server/auth_throttle
+import server/config
+import server/listener
+import ./commands { Command }
+import ./station { Base, Refusal }
+
+const max_line_size = 1_024
+
+pub const options: listener.Options = listener.Options {
+  files_per_connection: 0,
+  idle_timeout: 5m,
+  request_read_timeout: 30s,
+  shutdown_timeout: 4s,
+}
+
+pub fn handle_connection(edit connection: listener.Connection, tokens: config.Tokens) {
+  if not check_login(edit connection, tokens) { return }
+
+  loop {
+    connection.mark_idle()
+    command = commands.parse(connection.read_line(max_line_size)) catch commands.Mistake(mistake) {
+      connection.send("error {mistake.name}\n")
+      if mistake is :bad_command { return }  // The client may be speaking some other protocol.
+      continue
+    }
+
+    run(edit connection, command)
+  }
+}
+
+fn check_login(edit connection: listener.Connection, tokens: config.Tokens) -> Bool {
+  connection.mark_idle()
+  token = commands.parse_login(connection.read_line(max_line_size)) else {
+    connection.send("error login_first\n")
+    return false
+  }
+
+  outcome = auth_throttle.verify_token_text(connection.socket, token, tokens)
+  connection.send(match outcome {
+    :valid(_) => "ok\n"
+    :invalid => "error bad_token\n"
+    :try_later => "error try_later\n"
+  })
+
+  outcome is :valid(_)
+}
+
+fn run(edit connection: listener.Connection, command: Command) {
+  match command {
+    :register(name, interval, secret) =>
+      connection.send(reply_to_change(Base.register(name, secret, interval)))
+    :remove(name) => connection.send(reply_to_change(Base.remove(name)))
+    :status => send_standings(edit connection)
+  }
+}
+
+fn reply_to_change(refusal: Refusal?) -> Text {
+  if refusal is some(reason) { "error {reason.name}\n" } else { "ok\n" }
+}
+
+fn send_standings(edit connection: listener.Connection) {
+  for standing in Base.standings().sorted_by(standing => standing.name) {
+    connection.send(commands.standing_line(standing))
+  }
+
+  connection.send("ok\n")
+}
+
+pub fn send_goodbye(socket: net.Conn, reason: listener.EndReason) {
+  match reason {
+    :full => _ = Net.write(socket, "error try_later\n")
+    :too_long => _ = Net.write(socket, "error bad_command\n")
+    :draining | :idle | :stopped(_) | :closed | :aborted => {}
+  }
+}

@@ -1,0 +1,66 @@
+import tasks
+import server/scenarios { checkpoint, send_sigterm, write_bytes }
+import ./scenes { ask, log_in, register, secret, send, with_server }
+
+with scenarios
+
+test "a climber is listed from registration until removal" {
+  with_server(() => {
+    for name in ["bo", "ann"] { register(name) }
+    expect ask("status") == "climber ann 60\nclimber bo 60\nok\n"
+    expect ask("remove ann") == "ok\n"
+    expect ask("remove ann") == "error unknown_name\n"
+    expect ask("status") == "climber bo 60\nok\n"
+  })
+}
+
+test "a registration can be repeated, but not changed" {
+  with_server(() => {
+    register("ann")
+    register("ann")
+    expect ask("register ann 61 {secret}") == "error name_taken\n"
+    expect ask("register ann 60 {secret}ff") == "error name_taken\n"
+  })
+}
+
+test "when two coordinators register one name at once, only one succeeds" {
+  with_server(() => {
+    for i in 0..2 { log_in("desk-{i}") }
+    replies = simulate(
+      only: [],
+      () => tasks.map_index(2, i => send("desk-{i}", "register ann {60 + i} {secret}\n")),
+    )
+    expect replies.sorted() == ["error name_taken\n", "ok\n"]
+  })
+}
+
+test "nothing runs without a login" {
+  with_server(() => {
+    register("ann")
+    (first_line, reason) = each(("status", "login_first"), ("login {secret}", "bad_token"))
+    reply = write_bytes("stranger", "{first_line}\nremove ann\n", 10s)
+    expect reply.bytes() == "error {reason}\n" and reply.is_closed()
+    expect ask("status").starts_with("climber ann ")
+  })
+}
+
+test "a bad argument is named, and a line that isn't a command closes the connection" {
+  with_server(() => {
+    log_in("desk")
+    expect send("desk", "register Ann 60 {secret}\n") == "error bad_name\n"
+    expect send("desk", "register ann 0 {secret}\n") == "error bad_interval\n"
+    expect send("desk", "register ann 60 abcd\n") == "error bad_secret\n"
+
+    reply = write_bytes("desk", "{each("hello", "x".repeat(2_000))}\nstatus\n", 10s)
+    expect reply.bytes() == "error bad_command\n" and reply.is_closed()
+  })
+}
+
+test "a shutdown doesn't wait for an idle coordinator" {
+  with_server(() => {
+    register("ann")
+    since = checkpoint()
+    send_sigterm()
+    expect since.exit_codes() == [0] and checkpoint().at - since.at < 1000
+  })
+}

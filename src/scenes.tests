@@ -1,0 +1,32 @@
+// Helpers for the tests that run the real main on a simulated network, disk and clock.
+import server/scenarios { close, write_bytes }
+import ./main
+
+pub const token = "0123456789abcdef0123456789abcdef"
+pub const secret = "000102030405060708090a0b0c0d0e0f"
+
+pub fn with_server(scene: fn()) {
+  scenarios.run(
+    main.main,
+    settings: ["--coordinator", "127.0.0.1:8090", "TOKENS=base:{token}"],
+    scene,
+  )
+}
+
+// Sends text on the named connection, which stays open, and returns the reply.
+pub fn send(connection: Str, text: Str) -> Text {
+  write_bytes(connection, text, 10s).bytes().utf8_lossy()
+}
+
+pub fn log_in(connection: Str) { expect send(connection, "login {token}\n") == "ok\n" }
+
+// Runs one command on a new connection.
+pub fn ask(command: Str) -> Text {
+  log_in("once")
+  reply = send("once", "{command}\n")
+  close("once")
+  reply
+}
+
+// Registers a climber who's checked once a minute.
+pub fn register(name: Str) { expect ask("register {name} 60 {secret}") == "ok\n" }

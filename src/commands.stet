@@ -1,4 +1,5 @@
 // The lines that a coordinator sends, and the lines that they get back.
+import time
 import ./station { Standing }
 import ./terms { Interval, Name, Secret }
 
@@ -30,5 +31,9 @@ pub fn parse(line: [u8]) -> Command fails Mistake {
 }
 
 pub fn standing_line(standing: Standing) -> Text {
-  "climber {standing.name} {standing.interval.seconds()}\n"
+  Standing { name, stage, interval, emergency_at } = standing
+  "climber {name} {stage.name} {interval.seconds()} {time_text(emergency_at)}\n"
 }
+
+// In UTC, to the second, as in 2027-03-01T09:00:30Z.
+fn time_text(moment: Moment) -> Text { time.Timestamp.of(moment).format_fixed(0) }

@@ -50,7 +50,7 @@ fn check_login(edit connection: listener.Connection, tokens: config.Tokens) -> B
 fn run(edit connection: listener.Connection, command: Command) {
   match command {
     :register(name, interval, secret) =>
-      connection.send(reply_to_change(Base.register(name, secret, interval)))
+      connection.send(reply_to_change(Base.register(name, secret, interval, Clock.now())))
     :remove(name) => connection.send(reply_to_change(Base.remove(name)))
     :status => send_standings(edit connection)
   }

@@ -7,10 +7,11 @@ with scenarios
 test "a climber is listed from registration until removal" {
   with_server(() => {
     for name in ["bo", "ann"] { register(name) }
-    expect ask("status") == "climber ann 60\nclimber bo 60\nok\n"
+    expect ask("status")
+      == "climber ann ok 60 2027-03-01T09:02:30Z\nclimber bo ok 60 2027-03-01T09:02:30Z\nok\n"
     expect ask("remove ann") == "ok\n"
     expect ask("remove ann") == "error unknown_name\n"
-    expect ask("status") == "climber bo 60\nok\n"
+    expect ask("status") == "climber bo ok 60 2027-03-01T09:02:30Z\nok\n"
   })
 }
 

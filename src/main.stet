@@ -5,6 +5,7 @@ import net
 import tasks
 import server/config
 import server/listener
+import ./alarms
 import ./coordinator
 import ./station { Base, Station }
 
@@ -24,6 +25,7 @@ fn main() {
       port => Console.line("listening on {options.coordinator.line_with_port(port)}"),
       connection => coordinator.handle_connection(edit connection, tokens),
       coordinator.send_goodbye,
+      background: alarms.keep_escalating,
     )
     if not has_listened { tasks.quit(1) }
   }

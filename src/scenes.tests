@@ -30,3 +30,8 @@ pub fn ask(command: Str) -> Text {
 
 // Registers a climber who's checked once a minute.
 pub fn register(name: Str) { expect ask("register {name} 60 {secret}") == "ok\n" }
+
+pub fn stage_of(name: Str) -> Text {
+  line = ask("status").lines().first_where(line => line.starts_with("climber {name} "))
+  (line else panic("{name} isn't listed")).words().get(2) else panic("the line has no stage")
+}

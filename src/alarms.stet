@@ -1,10 +1,25 @@
-// Escalates on a timer. This task waits for nothing else, so neither the network nor a
-// coordinator can hold it up.
+// The tasks that raise alarms and log them.
 import tasks
 import ./station { Base }
 
 const tick = 100ms
 
+// This waits for nothing but its timer, so neither the network nor a coordinator can hold it up.
 pub fn keep_escalating() {
   while tasks.sleep(tick) is :woke { Base.escalate(Clock.now()) }
+}
+
+// The log keeps a record even when no coordinator is watching.
+pub fn keep_logging() {
+  var next = 0
+  while station.announced.wait_until(() => Base.next_announcement() > next) {
+    batch = Base.announcements_from(next)
+    if batch.lost > 0 { Log.line("{batch.lost} announcements weren't logged") }
+    for announcement in batch.announcements {
+      Log.line("climber {announcement.name}: {announcement.event.word()}")
+    }
+
+    next = batch.next
+    if not tasks.yield_now() { return }
+  }
 }

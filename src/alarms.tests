@@ -1,5 +1,5 @@
-import server/scenarios { wait }
-import ./scenes { register, stage_of, with_server }
+import server/scenarios { checkpoint, close, wait }
+import ./scenes { ask, events_in, news, register, send, stage_of, watch, with_server }
 
 with scenarios
 
@@ -13,5 +13,58 @@ test "a climber escalates with no traffic at all, and registering again doesn't 
       wait(gap)
       expect stage_of("ann") == stage
     }
+  })
+}
+
+test "every watcher is told of each step on time, and so is the log" {
+  with_server(() => {
+    since = checkpoint()
+    register("ann")
+    for desk in ["first", "second"] { _ = watch(desk) }
+    wait(3m)
+
+    for desk in ["first", "second"] {
+      expect send(desk, "").lines().filter(line => line != "alive") == [
+        "event ann overdue 2027-03-01T09:00:30Z",
+        "event ann warning 2027-03-01T09:01:30Z",
+        "event ann emergency 2027-03-01T09:02:30Z",
+      ]
+    }
+
+    expect since.was_logged("emergency")
+  })
+}
+
+test "a coordinator who was away learns where everyone stands, and what they missed" {
+  with_server(() => {
+    _ = watch("desk")
+    register("ann")
+    expect news("desk") == ["ann registered"]
+    close("desk")
+
+    wait(2m)
+    expect watch("desk") == "climber ann warning 60 2027-03-01T09:02:30Z\nok\n"
+    expect events_in(ask("history")) == ["ann registered", "ann overdue", "ann warning"]
+    wait(1m)
+    expect news("desk") == ["ann emergency"]
+  })
+}
+
+test "a removal is announced, and ends the checks" {
+  with_server(() => {
+    register("ann")
+    _ = watch("desk")
+    expect ask("remove ann") == "ok\n"
+    wait(3m)
+    expect news("desk") == ["ann removed"]
+  })
+}
+
+test "a watcher hears from the server when there's no news, and can't run commands" {
+  with_server(() => {
+    expect watch("desk") == "ok\n"
+    expect send("desk", "status\n") == ""
+    wait(6m)
+    expect send("desk", "") == "alive\n".repeat(24)
   })
 }

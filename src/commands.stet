@@ -1,5 +1,6 @@
 // The lines that a coordinator sends, and the lines that they get back.
 import time
+import ./feed { Announcement }
 import ./station { Standing }
 import ./terms { Interval, Name, Secret }
 
@@ -7,6 +8,8 @@ pub type Command =
   | register(name: Name, interval: Interval, secret: Secret)
   | remove(name: Name)
   | status
+  | history
+  | watch
 
 pub type Mistake = bad_command | bad_name | bad_interval | bad_secret
 
@@ -26,6 +29,8 @@ pub fn parse(line: [u8]) -> Command fails Mistake {
     )
     ["remove", name] => :remove(terms.parse_name(name) else fail :bad_name)
     ["status"] => :status
+    ["history"] => :history
+    ["watch"] => :watch
     else => fail :bad_command
   }
 }
@@ -33,6 +38,11 @@ pub fn parse(line: [u8]) -> Command fails Mistake {
 pub fn standing_line(standing: Standing) -> Text {
   Standing { name, stage, interval, emergency_at } = standing
   "climber {name} {stage.name} {interval.seconds()} {time_text(emergency_at)}\n"
+}
+
+pub fn announcement_line(announcement: Announcement) -> Text {
+  Announcement { at, name, event } = announcement
+  "event {name} {event.word()} {time_text(at)}\n"
 }
 
 // In UTC, to the second, as in 2027-03-01T09:00:30Z.

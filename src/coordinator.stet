@@ -4,9 +4,11 @@ import server/auth_throttle
 import server/config
 import server/listener
 import ./commands { Command }
+import ./feed { Batch }
 import ./station { Base, Refusal }
 
 const max_line_size = 1_024
+const heartbeat_gap = 15s
 
 pub const options: listener.Options = listener.Options {
   files_per_connection: 0,
@@ -51,8 +53,10 @@ fn run(edit connection: listener.Connection, command: Command) {
   match command {
     :register(name, interval, secret) =>
       connection.send(reply_to_change(Base.register(name, secret, interval, Clock.now())))
-    :remove(name) => connection.send(reply_to_change(Base.remove(name)))
+    :remove(name) => connection.send(reply_to_change(Base.remove(name, Clock.now())))
     :status => send_standings(edit connection)
+    :history => send_history(edit connection)
+    :watch => watch(edit connection)
   }
 }
 
@@ -66,6 +70,56 @@ fn send_standings(edit connection: listener.Connection) {
   }
 
   connection.send("ok\n")
+}
+
+fn send_batch(edit connection: listener.Connection, batch: Batch) {
+  for announcement in batch.announcements {
+    connection.send(commands.announcement_line(announcement))
+  }
+}
+
+fn send_history(edit connection: listener.Connection) {
+  end = Base.next_announcement()
+  var next = 0
+  while next < end {
+    batch = Base.announcements_from(next)
+    if batch.lost > 0 { connection.send("lost {batch.lost}\n") }
+    send_batch(edit connection, batch)
+    next = batch.next
+  }
+
+  connection.send("ok\n")
+}
+
+// Sends where everyone stands, and then each announcement, until the connection ends.
+fn watch(edit connection: listener.Connection) {
+  // Nothing waits between this line and reading the standings, so no step falls between them.
+  var next = Base.next_announcement()
+  send_standings(edit connection)
+
+  loop {
+    connection.mark_idle()
+    match connection.wait_for_input_or(
+      station.announced,
+      heartbeat_gap,
+      () => Base.next_announcement() > next,
+    ) {
+      :input => connection.skip(connection.buffered_size())
+      :timed_out => connection.send("alive\n")  // So that a dead link can't pass for good news.
+      :condition_met => {}
+    }
+
+    batch = Base.announcements_from(next)
+    if batch.lost > 0 {
+      // The lost ones may include an emergency, so start again from where everyone stands.
+      connection.send("lost {batch.lost}\n")
+      next = Base.next_announcement()
+      send_standings(edit connection)
+    } else {
+      send_batch(edit connection, batch)
+      next = batch.next
+    }
+  }
 }
 
 pub fn send_goodbye(socket: net.Conn, reason: listener.EndReason) {

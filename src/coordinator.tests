@@ -57,9 +57,10 @@ test "a bad argument is named, and a line that isn't a command closes the connec
   })
 }
 
-test "a shutdown doesn't wait for an idle coordinator" {
+test "a shutdown doesn't wait for a coordinator who's idle or watching" {
   with_server(() => {
-    register("ann")
+    log_in("idle")
+    _ = scenes.watch("watcher")
     since = checkpoint()
     send_sigterm()
     expect since.exit_codes() == [0] and checkpoint().at - since.at < 1000

@@ -25,7 +25,7 @@ fn main() {
       port => Console.line("listening on {options.coordinator.line_with_port(port)}"),
       connection => coordinator.handle_connection(edit connection, tokens),
       coordinator.send_goodbye,
-      background: alarms.keep_escalating,
+      background: () => { _ = tasks.all(alarms.keep_escalating, alarms.keep_logging) },
     )
     if not has_listened { tasks.quit(1) }
   }

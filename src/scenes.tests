@@ -35,3 +35,21 @@ pub fn stage_of(name: Str) -> Text {
   line = ask("status").lines().first_where(line => line.starts_with("climber {name} "))
   (line else panic("{name} isn't listed")).words().get(2) else panic("the line has no stage")
 }
+
+// Starts to watch on the named connection, and returns where everyone stands.
+pub fn watch(connection: Str) -> Text {
+  log_in(connection)
+  send(connection, "watch\n")
+}
+
+// Returns the announcements that have reached a watcher since the last call, as in "ann overdue".
+pub fn news(connection: Str) -> List<Text> {
+  events_in(write_bytes(connection, "", 100ms).bytes().utf8_lossy())
+}
+
+pub fn events_in(text: Str) -> List<Text> {
+  text.lines().filter_map(line => {
+    ["event", name, event, _] = line.words().list()[..] else return none
+    "{name} {event}"
+  })
+}

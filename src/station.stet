@@ -2,14 +2,27 @@
 // A panic in one would end the process, and so the module has to be proved free of them.
 must only panic explicitly
 
+import tasks
 import ./climber { Climber, Stage }
+import ./feed { Announcement, Batch, Event, Feed }
 import ./terms { Interval, Name, Secret }
 
 const max_climbers = 10_000
+const max_announcements = 10 * max_climbers  // Several times what one tick can make.
+const batch_size = 500
 
-pub shared port Base = Station { register, remove, standings, escalate }
+pub const announced = tasks.Notify.new()
 
-pub type Station { climbers: Map<Name, Climber> = Map() }
+pub shared port Base = Station {
+  register,
+  remove,
+  standings,
+  escalate,
+  next_announcement,
+  announcements_from,
+}
+
+pub type Station { climbers: Map<Name, Climber> = Map(), feed: Feed = Feed(max_announcements) }
 
 pub fn Station.new() -> Station { Station {} }
 
@@ -33,11 +46,13 @@ pub fn Station.register(
 
   if @climbers.size >= max_climbers { return :full }
   @climbers[name] = Climber(secret, interval, due: now)
+  announce(edit @feed, now, name, :registered)
   none
 }
 
-pub fn Station.remove(edit self, name: Name) -> Refusal? {
+pub fn Station.remove(edit self, name: Name, now: Moment) -> Refusal? {
   if @climbers.swap_remove(name) is none { return :unknown_name }
+  announce(edit @feed, now, name, :removed)
   none
 }
 
@@ -51,5 +66,20 @@ pub fn Station.standings(self) -> List<Standing> {
 }
 
 pub fn Station.escalate(edit self, now: Moment) {
-  for _, edit climber in @climbers { _ = climber.escalate(now) }
+  for name, edit climber in @climbers {
+    for stage in climber.escalate(now) { announce(edit @feed, now, name, :escalated(stage)) }
+  }
+}
+
+// ## Announcements
+
+fn announce(edit feed: Feed, at: Moment, name: Name, event: Event) {
+  feed.add(Announcement { at, name, event })
+  announced.wake_all()
+}
+
+pub fn Station.next_announcement(self) -> Int { @feed.next }
+
+pub fn Station.announcements_from(self, number: Int) -> Batch {
+  @feed.read_from(number, batch_size)
 }

@@ -1,0 +1,65 @@
+// The announcements, numbered from 0. Each reader keeps the number of the next one that it wants,
+// so a slow reader holds up nobody else.
+must only panic explicitly
+
+import ./climber { Stage }
+import ./terms { Name }
+
+pub type Event = registered | escalated(Stage) | removed
+pub data Announcement { at: Moment, name: Name, event: Event }
+
+pub fn Event.word(self) -> Str {
+  match self {
+    :registered => "registered"
+    :escalated(stage) => stage.name
+    :removed => "removed"
+  }
+}
+
+// Only the latest `capacity` are kept.
+pub type Feed { capacity: Size, kept: Deque<Announcement> = Deque(), pub readonly next: Int = 0 }
+
+pub fn Feed.new(capacity: Size) -> Feed { Feed { capacity } }
+
+pub fn Feed.add(edit self, take announcement: Announcement) {
+  @kept.push_back(announcement)
+  if @kept.size > @capacity { @kept.pop_front() }
+  @next += 1
+}
+
+// Up to `limit` announcements, and the number of the one that follows them. `lost` is how many the
+// reader wanted before those, which are no longer kept.
+pub data Batch { lost: Int, announcements: List<Announcement>, next: Int }
+
+pub fn Feed.read_from(self, number: Int, limit: Size) -> Batch {
+  require 0 <= number <= @next
+
+  oldest = @next - @kept.size
+  first = max(number, oldest)
+  count = min(limit, @next - first)
+  announcements = List.filled_by(count, i => @kept[first - oldest + i])
+  Batch { lost: first - number, announcements, next: first + count }
+}
+
+test "a reader gets each announcement in order, or is told how many it lost" (
+  capacity: u8,
+  added: u8,
+  number: u8,
+  limit: u8,
+) {
+  all = List.filled_by(added, i => Announcement {
+    at: Moment.from_ms(i),
+    name: "a",
+    event: :removed,
+  })
+
+  var feed = Feed(capacity)
+  for announcement in all { feed.add(announcement) }
+
+  from = min(number, added)
+  kept = all[from..].last_items(capacity)
+  batch = feed.read_from(from, limit)
+  expect batch.announcements == kept.first_items(limit)
+  expect batch.lost == all[from..].size - kept.size
+  expect batch.next == from + batch.lost + batch.announcements.size
+}

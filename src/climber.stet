@@ -1,6 +1,7 @@
 // One climber, and the rules for checking on them. Nothing here reads a clock or the network.
 must not panic
 
+import ./packet { Nonce, Packet }
 import ./terms { Interval, Secret }
 
 pub table Stage | missed_replies: Int {
@@ -10,11 +11,14 @@ pub table Stage | missed_replies: Int {
   emergency     | 3
 }
 
+pub data Challenge { nonce: Nonce, issued: Moment }
+
 pub type Climber {
   secret: Secret,
   pub readonly interval: Interval,
   pub readonly due: Moment,  // When the first unanswered check falls due. Deadlines count from it.
   pub readonly stage: Stage = :ok,
+  pub readonly challenge: Challenge? = none,  // The latest one, until it's answered.
 }
 
 pub fn Climber.new(take secret: Secret, interval: Interval, due: Moment) -> Climber {
@@ -43,4 +47,37 @@ pub fn Climber.escalate(edit self, now: Moment) -> List<Stage> {
   }
 
   steps
+}
+
+// ## Challenges
+
+// A challenge lasts one interval, whether or not the next has been issued by then.
+pub fn Climber.current_challenge(self, now: Moment) -> Challenge? {
+  challenge = try @challenge
+  if now < challenge.issued + @interval { challenge } else { none }
+}
+
+pub fn Climber.needs_challenge(self, now: Moment) -> Bool {
+  now >= @due and @current_challenge(now) is none
+}
+
+// The nonce has to be unpredictable, and never used before.
+pub fn Climber.issue_challenge(edit self, take nonce: Nonce, now: Moment) {
+  proved require @needs_challenge(now)
+
+  @challenge = Challenge { nonce, issued: now }
+}
+
+// Returns whether the call counted as a sign of life.
+pub fn Climber.accept_answer(edit self, call: Packet, now: Moment) -> Bool {
+  challenge = @current_challenge(now) else return false
+  if call.kind is not :answer or call.nonce != challenge.nonce { return false }
+  if not call.is_signed_with(@secret) { return false }
+
+  // An answer shows only that the climber was there at some time since the challenge was issued.
+  // Counting from its arrival would let anyone who holds it back put off the emergency.
+  @due = challenge.issued + @interval
+  @stage = :ok
+  @challenge = none
+  true
 }

@@ -25,3 +25,72 @@ test "an earlier time doesn't undo a step" {
   _ = ann.escalate(start + 100s)
   expect ann.escalate(start - 1h) == [] and ann.stage is :warning
 }
+
+fn nonce(number: Int) -> Nonce { concat([u64(number).be_bytes(), [u8(0); 8]]) }
+
+fn answer(number: Int) -> Packet { packet.signed(:answer, nonce(number), "ann", secret) }
+
+fn challenged_climber() -> Climber {
+  var ann = new_climber()
+  ann.issue_challenge(nonce(1), start)
+  ann
+}
+
+test "an answer counts once, and gains the same time however late it comes" {
+  var ann = challenged_climber()
+  now = start + each(0s, 29s, 1m - 1us)
+  expect ann.accept_answer(answer(1), now) and not ann.accept_answer(answer(1), now)
+  expect ann.deadline(:emergency) == start + 210s
+  expect not ann.needs_challenge(start + 1m - 1us) and ann.needs_challenge(start + 1m)
+}
+
+test "an answer is stale once its interval is over, even before the next challenge" {
+  var ann = challenged_climber()
+  expect not ann.accept_answer(answer(1), start + 1m)
+  ann.issue_challenge(nonce(2), start + 1m)
+  expect not ann.accept_answer(answer(1), start + 1m)
+  expect ann.deadline(:emergency) == start + 150s
+}
+
+test "a wrong call doesn't count, and doesn't use up the challenge" {
+  var ann = challenged_climber()
+  wrong = each(
+    answer(2),
+    packet.signed(:answer, nonce(1), "ann", List.filled(16, u8(8))),
+    packet.signed(:hello, nonce(1), "ann", secret),
+    packet.signed(:challenge, nonce(1), "ann", secret),
+    Packet { ..packet.signed(:challenge, nonce(1), "ann", secret), kind: :answer },
+    Packet { ..answer(2), nonce: nonce(1) },
+  )
+  expect not ann.accept_answer(wrong, start) and ann == challenged_climber()
+  expect ann.accept_answer(answer(1), start)
+}
+
+type Seconds = u8 where it <= 70
+type Step = pass(Seconds) | answer_latest | replay(u8)
+
+// The model keeps every check that there has been, and counts the missed ones from the last.
+data Check { at: Moment, is_answered: Bool = false }
+
+test "a climber's stage is the number of replies missed since the last answer" (steps: List<Step>) {
+  var ann = challenged_climber(), now = start, checks: List<Check> = [Check { at: start }]
+  for step in steps {
+    latest = checks.size
+    match step {
+      :pass(seconds) => for _ in 0..seconds {
+        now += 1s
+        if ann.needs_challenge(now) { ann.issue_challenge(nonce(checks.size + 1), now) }
+        if (now - start) % 1m == 0s { checks.push(Check { at: now }) }
+      }
+      :answer_latest => {
+        expect ann.accept_answer(answer(latest), now) == not checks[latest - 1].is_answered
+        checks[latest - 1].is_answered = true
+      }
+      :replay(number) => expect not ann.accept_answer(answer(Int(number) % latest), now)
+    }
+
+    _ = ann.escalate(now)
+    unanswered = checks[(checks.find_last_where(check => check.is_answered) else -1) + 1..]
+    expect ann.stage.missed_replies == min(3, unanswered.count(check => now >= check.at + 30s))
+  }
+}

@@ -1,12 +1,12 @@
-// The tasks that raise alarms and log them.
+// The tasks that start checks, raise alarms and log them.
 import tasks
 import ./station { Base }
 
 const tick = 100ms
 
 // This waits for nothing but its timer, so neither the network nor a coordinator can hold it up.
-pub fn keep_escalating() {
-  while tasks.sleep(tick) is :woke { Base.escalate(Clock.now()) }
+pub fn keep_ticking() {
+  while tasks.sleep(tick) is :woke { Base.tick(Clock.now()) }
 }
 
 // The log keeps a record even when no coordinator is watching.

@@ -2,7 +2,7 @@
 must not panic
 
 import ./packet { Nonce, Packet }
-import ./terms { Interval, Secret }
+import ./terms { Interval, Name, Secret }
 
 pub table Stage | missed_replies: Int {
   ok            | 0
@@ -68,11 +68,17 @@ pub fn Climber.issue_challenge(edit self, take nonce: Nonce, now: Moment) {
   @challenge = Challenge { nonce, issued: now }
 }
 
+pub fn Climber.challenge_packet(self, name: Name, challenge: Challenge) -> Packet {
+  packet.signed(:challenge, challenge.nonce, name, @secret)
+}
+
+pub fn Climber.has_signed(self, call: Packet) -> Bool { call.is_signed_with(@secret) }
+
 // Returns whether the call counted as a sign of life.
 pub fn Climber.accept_answer(edit self, call: Packet, now: Moment) -> Bool {
   challenge = @current_challenge(now) else return false
   if call.kind is not :answer or call.nonce != challenge.nonce { return false }
-  if not call.is_signed_with(@secret) { return false }
+  if not @has_signed(call) { return false }
 
   // An answer shows only that the climber was there at some time since the challenge was issued.
   // Counting from its arrival would let anyone who holds it back put off the emergency.

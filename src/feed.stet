@@ -5,13 +5,14 @@ must only panic explicitly
 import ./climber { Stage }
 import ./terms { Name }
 
-pub type Event = registered | escalated(Stage) | removed
+pub type Event = registered | escalated(Stage) | recovered | removed
 pub data Announcement { at: Moment, name: Name, event: Event }
 
 pub fn Event.word(self) -> Str {
   match self {
     :registered => "registered"
     :escalated(stage) => stage.name
+    :recovered => "recovered"
     :removed => "removed"
   }
 }

@@ -1,6 +1,8 @@
 // Helpers for the tests that run the real main on a simulated network, disk and clock.
-import server/scenarios { close, write_bytes }
+import server/scenarios { close, udp_connect_to, write_bytes }
 import ./main
+import ./packet { Kind, Nonce, Packet }
+import ./terms
 
 pub const token = "0123456789abcdef0123456789abcdef"
 pub const secret = "000102030405060708090a0b0c0d0e0f"
@@ -8,10 +10,18 @@ pub const secret = "000102030405060708090a0b0c0d0e0f"
 pub fn with_server(scene: fn()) {
   scenarios.run(
     main.main,
-    settings: ["--coordinator", "127.0.0.1:8090", "TOKENS=base:{token}"],
+    settings: [
+      "--devices",
+      "127.0.0.1:7000",
+      "--coordinator",
+      "127.0.0.1:8090",
+      "TOKENS=base:{token}",
+    ],
     scene,
   )
 }
+
+// ## Coordinators
 
 // Sends text on the named connection, which stays open, and returns the reply.
 pub fn send(connection: Str, text: Str) -> Text {
@@ -52,4 +62,35 @@ pub fn events_in(text: Str) -> List<Text> {
     ["event", name, event, _] = line.words().list()[..] else return none
     "{name} {event}"
   })
+}
+
+// ## Devices
+
+pub fn signed(kind: Kind, nonce: Nonce, name: Str) -> List<u8> {
+  key = terms.parse_secret(secret) else panic("the tests' secret is valid")
+  packet.signed(kind, nonce, name, key).bytes()
+}
+
+pub fn hello(name: Str) -> List<u8> { signed(:hello, List.filled(16, u8(0)), name) }
+
+pub fn answer_to(challenge: Packet) -> List<u8> { signed(:answer, challenge.nonce, challenge.name) }
+
+// Sends a datagram from the named device, unless it's empty, and returns the next that it gets.
+pub fn call(device: Str, bytes: [u8], limit: Duration = 100ms) -> Packet? {
+  udp_connect_to(device, 7000)
+  reply = write_bytes(device, bytes, limit).bytes()
+  if reply.is_empty() { return none }
+  packet.parse(reply) else panic("the server sent a malformed packet")
+}
+
+// Asks for a climber's challenge from a device of the same name, and returns its answer unsent.
+pub fn prepare_answer(name: Str) -> List<u8> {
+  answer_to(call(name, hello(name)) else panic("{name} got no challenge"))
+}
+
+// Sends a correct answer, and returns it.
+pub fn check_in(name: Str) -> List<u8> {
+  answer = prepare_answer(name)
+  _ = call(name, answer)
+  answer
 }

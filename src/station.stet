@@ -2,14 +2,18 @@
 // A panic in one would end the process, and so the module has to be proved free of them.
 must only panic explicitly
 
+import net
 import tasks
 import ./climber { Climber, Stage }
 import ./feed { Announcement, Batch, Event, Feed }
+import ./packet { Packet }
 import ./terms { Interval, Name, Secret }
 
 const max_climbers = 10_000
 const max_announcements = 10 * max_climbers  // Several times what one tick can make.
 const batch_size = 500
+const sends_per_interval = 10
+const max_resend_gap = 1m
 
 pub const announced = tasks.Notify.new()
 
@@ -17,12 +21,22 @@ pub shared port Base = Station {
   register,
   remove,
   standings,
-  escalate,
+  tick,
+  reply_to_hello,
+  receive_answer,
+  challenges_to_send,
   next_announcement,
   announcements_from,
 }
 
-pub type Station { climbers: Map<Name, Climber> = Map(), feed: Feed = Feed(max_announcements) }
+// Where a climber's last counted answer came from, and when a challenge last went there.
+data Contact { address: net.Peer, last_sent: Moment? = none }
+
+pub type Station {
+  climbers: Map<Name, Climber> = Map(),
+  contacts: Map<Name, Contact> = Map(),
+  feed: Feed = Feed(max_announcements),
+}
 
 pub fn Station.new() -> Station { Station {} }
 
@@ -45,13 +59,16 @@ pub fn Station.register(
   }
 
   if @climbers.size >= max_climbers { return :full }
-  @climbers[name] = Climber(secret, interval, due: now)
+  var climber = Climber(secret, interval, due: now)
+  climber.issue_challenge(packet.random_nonce(), now)
+  @climbers[name] = climber
   announce(edit @feed, now, name, :registered)
   none
 }
 
 pub fn Station.remove(edit self, name: Name, now: Moment) -> Refusal? {
   if @climbers.swap_remove(name) is none { return :unknown_name }
+  @contacts.swap_remove(name)
   announce(edit @feed, now, name, :removed)
   none
 }
@@ -65,10 +82,57 @@ pub fn Station.standings(self) -> List<Standing> {
   })
 }
 
-pub fn Station.escalate(edit self, now: Moment) {
+// ## Time passing
+
+// Takes each step and issues each challenge that has come due.
+pub fn Station.tick(edit self, now: Moment) {
   for name, edit climber in @climbers {
-    for stage in climber.escalate(now) { announce(edit @feed, now, name, :escalated(stage)) }
+    escalate(edit climber, edit @feed, name, now)
+    if climber.needs_challenge(now) { climber.issue_challenge(packet.random_nonce(), now) }
   }
+}
+
+fn escalate(edit climber: Climber, edit feed: Feed, name: Name, now: Moment) {
+  for stage in climber.escalate(now) { announce(edit feed, now, name, :escalated(stage)) }
+}
+
+// ## Devices
+
+// A hello can be replayed, so it changes nothing, not even where the challenges are sent.
+pub fn Station.reply_to_hello(self, hello: Packet, now: Moment) -> Packet? {
+  climber = try @climbers.get(hello.name)
+  challenge = try climber.current_challenge(now)
+  if climber.has_signed(hello) { climber.challenge_packet(hello.name, challenge) } else { none }
+}
+
+pub fn Station.receive_answer(edit self, call: Packet, sender: net.Peer, now: Moment) {
+  edit climber = @climbers.get(call.name) else return
+
+  // A deadline may have passed since the last tick, and its step still has to be announced.
+  escalate(edit climber, edit @feed, call.name, now)
+  was_missing = climber.stage is not :ok
+  if not climber.accept_answer(call, now) { return }
+
+  @contacts[call.name] = Contact { address: sender }
+  if was_missing { announce(edit @feed, now, call.name, :recovered) }
+}
+
+// Returns the unanswered challenges that should be sent now, for the first time or again.
+pub fn Station.challenges_to_send(edit self, now: Moment) -> List<(net.Peer, Packet)> {
+  var outgoing = List<(net.Peer, Packet)>()
+  for name, edit contact in @contacts {
+    climber = @climbers.get(name) else panic("a contact is removed with its climber")
+    challenge = climber.current_challenge(now) else continue
+    resend_gap = min(climber.interval / sends_per_interval, max_resend_gap)
+    if contact.last_sent is some(sent) and sent >= challenge.issued and now < sent + resend_gap {
+      continue
+    }
+
+    contact.last_sent = now
+    outgoing.push((contact.address, climber.challenge_packet(name, challenge)))
+  }
+
+  outgoing
 }
 
 // ## Announcements

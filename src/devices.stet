@@ -1,0 +1,52 @@
+// The UDP side: one task takes the devices' calls, and another sends them their challenges.
+import net
+import tasks
+import ./packet
+import ./station { Base }
+
+const send_gap = 100ms
+
+// A reply to a hello is dropped if the link is this backed up, so that answers are still read.
+const max_reply_wait = 5ms
+
+pub fn keep_receiving(socket: net.Socket) {
+  var bytes = List<u8>()
+
+  // In a flood a receive never has to wait, so this yields to let the timers run.
+  while tasks.yield_now() {
+    bytes.clear()
+    match Udp.receive(socket, edit bytes, packet.max_size) {
+      :ok(_, sender) => handle_datagram(socket, bytes, sender)
+      :refused | :timed_out => {}
+      :canceled => return
+      :closed | :malformed => {
+        // Exiting would stop the alarms too, and nobody would be told.
+        Log.line("can't receive from devices")
+        _ = tasks.sleep(1s)
+      }
+    }
+  }
+}
+
+// Only a signed hello gets a reply, so a stranger learns nothing.
+fn handle_datagram(socket: net.Socket, bytes: [u8], sender: net.Peer) {
+  call = packet.parse(bytes) else return
+  match call.kind {
+    :hello => {
+      challenge = Base.reply_to_hello(call, Clock.now()) else return
+      _ = tasks.limit_waits(max_reply_wait, () => Udp.reply(socket, sender, challenge.bytes()))
+    }
+    :answer => Base.receive_answer(call, sender, Clock.now())
+    :challenge => {}
+  }
+}
+
+// A send that fails is like one that's lost, and is made good by the next resend.
+pub fn keep_sending(socket: net.Socket) {
+  while tasks.sleep(send_gap) is :woke {
+    for (address, challenge) in Base.challenges_to_send(Clock.now()) {
+      _ = Udp.reply(socket, address, challenge.bytes())
+      if not tasks.yield_now() { return }
+    }
+  }
+}

@@ -29,6 +29,12 @@ pub fn Climber.has_terms(self, secret: Secret, interval: Interval) -> Bool {
   @secret == secret and @interval == interval
 }
 
+// What's saved of a climber. The stage follows from `due`. The challenge is left out, so that no
+// answer from before a restart can count after it.
+pub data Record { secret: Secret, interval: Interval, due: Moment }
+
+pub fn Climber.record(self) -> Record { Record { secret: @secret, interval: @interval, due: @due } }
+
 // ## Escalation
 
 // Checks are an interval apart, and a reply is missed half an interval after its check fell due.

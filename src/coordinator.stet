@@ -5,7 +5,9 @@ import server/config
 import server/listener
 import ./commands { Command }
 import ./feed { Batch }
+import ./saving
 import ./station { Base, Refusal }
+import ./terms { Name }
 
 const max_line_size = 1_024
 const heartbeat_gap = 15s
@@ -52,16 +54,18 @@ fn check_login(edit connection: listener.Connection, tokens: config.Tokens) -> B
 fn run(edit connection: listener.Connection, command: Command) {
   match command {
     :register(name, interval, secret) =>
-      connection.send(reply_to_change(Base.register(name, secret, interval, Clock.now())))
-    :remove(name) => connection.send(reply_to_change(Base.remove(name, Clock.now())))
+      connection.send(reply_to_change(name, Base.register(name, secret, interval, Clock.now())))
+    :remove(name) => connection.send(reply_to_change(name, Base.remove(name, Clock.now())))
     :status => send_standings(edit connection)
     :history => send_history(edit connection)
     :watch => watch(edit connection)
   }
 }
 
-fn reply_to_change(refusal: Refusal?) -> Text {
-  if refusal is some(reason) { "error {reason.name}\n" } else { "ok\n" }
+// After "unsaved", the change is in effect, but a restart may undo it.
+fn reply_to_change(name: Name, refusal: Refusal?) -> Text {
+  if refusal is some(reason) { return "error {reason.name}\n" }
+  if saving.wait_until_saved(name) { "ok\n" } else { "unsaved\n" }
 }
 
 fn send_standings(edit connection: listener.Connection) {
@@ -93,7 +97,8 @@ fn send_history(edit connection: listener.Connection) {
 
 // Sends where everyone stands, and then each announcement, until the connection ends.
 fn watch(edit connection: listener.Connection) {
-  // Nothing waits between this line and reading the standings, so no step falls between them.
+  // Only this core announces, and nothing waits between this line and reading the standings. So no
+  // step falls between them.
   var next = Base.next_announcement()
   send_standings(edit connection)
 

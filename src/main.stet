@@ -1,15 +1,20 @@
 // Checks on climbers, and tells their coordinator when one goes quiet. README.md has the protocols.
-// The variable TOKENS lists the coordinators, as name:token pairs with commas between them.
+// The variable TOKENS lists the coordinators, as name:token pairs with commas between them, and
+// DATA names the folder where the climbers are saved.
 import cli
+import cores
 import net
 import serving
+import system
 import tasks
 import server/config
 import server/listener
+import server/saved_state
 import ./alarms
 import ./coordinator
 import ./devices
-import ./station { Base, Station }
+import ./saving { database }
+import ./station { Base }
 
 data Options is cli.Cli {
   devices: net.Address,      // where devices call, over UDP
@@ -25,22 +30,34 @@ fn monitor(socket: net.Socket) {
   )
 }
 
-// The exit code is 2 for a bad setting, and 1 for any other failure.
+fn serve(options: Options, tokens: config.Tokens) {
+  socket = net.listen_udp(options.devices.host, options.devices.port)
+  has_listened = listener.serve(
+    options.coordinator.host,
+    options.coordinator.port,
+    coordinator.options,
+    port => Console.line("listening on {options.coordinator.line_with_port(port)}"),
+    connection => coordinator.handle_connection(edit connection, tokens),
+    coordinator.send_goodbye,
+    background: () => monitor(socket),
+  )
+  if not has_listened { tasks.quit(1) }
+  Base.stop()
+}
+
+// The exit code is 2 for a bad setting, 3 if the data is in use, 4 if it's damaged, and 1 for any
+// other failure.
 fn main() {
+  system.private_file_modes()  // The saved data has the climbers' secrets.
   options = cli.read<Options>("monitor")
   tokens = config.tokens_from_env("TOKENS")
   _serving = serving.begin()
-  socket = net.listen_udp(options.devices.host, options.devices.port)
-  with Base = Station.new() {
-    has_listened = listener.serve(
-      options.coordinator.host,
-      options.coordinator.port,
-      coordinator.options,
-      port => Console.line("listening on {options.coordinator.line_with_port(port)}"),
-      connection => coordinator.handle_connection(edit connection, tokens),
-      coordinator.send_goodbye,
-      background: () => monitor(socket),
-    )
-    if not has_listened { tasks.quit(1) }
+  with saved_state.Store = database.open() {
+    with Base = saving.load() {
+      // A call to a stalled disk blocks its whole core, so the store has one of its own.
+      cores.each(2, core => {
+        if core == 0 { serve(options, tokens) } else { database.upkeep().run(saving.keep_saving) }
+      })
+    }
   }
 }

@@ -4,7 +4,7 @@ must only panic explicitly
 
 import net
 import tasks
-import ./climber { Climber, Stage }
+import ./climber { Climber, Record, Stage }
 import ./feed { Announcement, Batch, Event, Feed }
 import ./packet { Packet }
 import ./terms { Interval, Name, Secret }
@@ -16,8 +16,10 @@ const sends_per_interval = 10
 const max_resend_gap = 1m
 
 pub const announced = tasks.Notify.new()
+pub const changed = tasks.Notify.new()
+pub const saved = tasks.Notify.new()
 
-pub shared port Base = Station {
+pub locked port Base = Station {
   register,
   remove,
   standings,
@@ -27,6 +29,12 @@ pub shared port Base = Station {
   challenges_to_send,
   next_announcement,
   announcements_from,
+  has_unsaved_changes,
+  unsaved_changes,
+  mark_saved,
+  is_saved,
+  stop,
+  has_stopped,
 }
 
 // Where a climber's last counted answer came from, and when a challenge last went there.
@@ -36,9 +44,20 @@ pub type Station {
   climbers: Map<Name, Climber> = Map(),
   contacts: Map<Name, Contact> = Map(),
   feed: Feed = Feed(max_announcements),
+  unsaved: Set<Name> = Set(),
+  is_stopped: Bool = false,
 }
 
-pub fn Station.new() -> Station { Station {} }
+// The steps that have come due are announced, even those that were announced before the restart.
+pub fn Station.restore(records: [(Name, Record)], now: Moment) -> Station {
+  var station = Station {}
+  for (name, record) in records {
+    station.climbers[name] = Climber(record.secret, record.interval, record.due)
+  }
+
+  station.tick(now)
+  station
+}
 
 pub type Refusal = name_taken | full | unknown_name
 
@@ -63,6 +82,7 @@ pub fn Station.register(
   climber.issue_challenge(packet.random_nonce(), now)
   @climbers[name] = climber
   announce(edit @feed, now, name, :registered)
+  mark_unsaved(edit @unsaved, name)
   none
 }
 
@@ -70,6 +90,7 @@ pub fn Station.remove(edit self, name: Name, now: Moment) -> Refusal? {
   if @climbers.swap_remove(name) is none { return :unknown_name }
   @contacts.swap_remove(name)
   announce(edit @feed, now, name, :removed)
+  mark_unsaved(edit @unsaved, name)
   none
 }
 
@@ -114,6 +135,7 @@ pub fn Station.receive_answer(edit self, call: Packet, sender: net.Peer, now: Mo
   if not climber.accept_answer(call, now) { return }
 
   @contacts[call.name] = Contact { address: sender }
+  mark_unsaved(edit @unsaved, call.name)
   if was_missing { announce(edit @feed, now, call.name, :recovered) }
 }
 
@@ -147,3 +169,42 @@ pub fn Station.next_announcement(self) -> Int { @feed.next }
 pub fn Station.announcements_from(self, number: Int) -> Batch {
   @feed.read_from(number, batch_size)
 }
+
+// ## What has to be saved
+
+// A climber who was removed has no record.
+pub data Change { name: Name, record: Record? }
+
+fn mark_unsaved(edit unsaved: Set<Name>, name: Name) {
+  unsaved.add(name)
+  changed.wake_all()
+}
+
+fn Station.record_of(self, name: Name) -> Record? { @climbers.get(name)?.record() }
+
+pub fn Station.has_unsaved_changes(self) -> Bool { not @unsaved.is_empty() }
+
+pub fn Station.is_saved(self, name: Name) -> Bool { not @unsaved.has(name) }
+
+pub fn Station.unsaved_changes(self) -> List<Change> {
+  @unsaved.map(name => Change { name, record: @record_of(name) })
+}
+
+// A climber who changed again during the save stays unsaved.
+pub fn Station.mark_saved(edit self, changes: [Change]) {
+  for change in changes {
+    if @record_of(change.name) == change.record { @unsaved.swap_remove(change.name) }
+  }
+
+  saved.wake_all()
+}
+
+// ## Shutting down
+
+// Tells the tasks on other cores that there will be no more changes.
+pub fn Station.stop(edit self) {
+  @is_stopped = true
+  changed.wake_all()
+}
+
+pub fn Station.has_stopped(self) -> Bool { @is_stopped }

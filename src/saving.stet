@@ -1,0 +1,73 @@
+// Saves the climbers, so that a restart forgets nobody.
+//
+// The station in memory is what counts, and the store follows it. If each check-in and each step
+// were a change to the store, a full or stalled disk would stop the alarms. A check-in that's lost
+// in a crash only leaves the deadlines earlier.
+import tasks
+import server/rules
+import server/saved_state
+import server/store
+import ./climber { Record }
+import ./station { Base, Change, Station }
+import ./terms { Name }
+
+const retry_gap = 1s
+const max_wait_for_save = 5s
+
+pub type Saved { climbers: store.Table<Name, Record> = store.Table() }
+
+pub Saved is store.Tables
+
+pub Saved is saved_state.Stored {
+  // The rules are kept where the changes are made, in the station.
+  fn rules(_before: Saved, _after: Saved, edit _tx: saved_state.Tx) {}
+}
+
+pub const database = saved_state.Database<Saved>.new()
+
+pub fn load() -> Station {
+  Station.restore(database.state().climbers.all().to_list(), Clock.now())
+}
+
+fn Saved.apply(edit self, changes: [Change]) {
+  for change in changes {
+    if change.record is some(record) {
+      @climbers.put(change.name, record)
+    } else {
+      @climbers.remove(change.name)
+    }
+  }
+}
+
+// A save that fails may still have happened, but repeating it does no harm.
+fn save_changes() {
+  changes = Base.unsaved_changes()
+
+  // If the store stops this work, the monitor has to go on.
+  tasks.isolated(() => database.change(rules.no_caller(), (saved, _) => saved.apply(changes)))
+  Base.mark_saved(changes)
+}
+
+// This is the store's only writer, so changes are saved in order. Once the station has stopped, it
+// makes one last try.
+pub fn keep_saving() {
+  var is_failing = false
+  while station.changed.wait_until(() => Base.has_unsaved_changes() or Base.has_stopped()) {
+    is_last_try = Base.has_stopped()
+    save_changes() catch e {
+      if not is_failing { Log.line("can't save, but still monitoring: {e}") }
+      is_failing = true
+      if is_last_try or tasks.sleep(retry_gap) is not :woke { return }
+      continue
+    }
+
+    if is_failing { Log.line("saving again") }
+    is_failing = false
+    if is_last_try { return }
+  }
+}
+
+// Returns false if the climber's latest change isn't on disk in time.
+pub fn wait_until_saved(name: Name) -> Bool {
+  station.saved.wait_until(max_wait_for_save, () => Base.is_saved(name))
+}

@@ -1,0 +1,121 @@
+"""Starts the built server for a script, and plays its coordinators and devices."""
+import contextlib
+import glob
+import hmac
+import os
+import shutil
+import socket
+import subprocess
+import sys
+import time
+
+PORT = int(os.environ["PORT"])
+ADDRESS = ("127.0.0.1", PORT)
+TOKEN = os.urandom(16).hex()
+SECRET = os.urandom(64)
+
+
+@contextlib.contextmanager
+def server(log=subprocess.DEVNULL):
+    address = f"127.0.0.1:{PORT}"
+    process = subprocess.Popen(
+        [os.environ["PROGRAM"], "--devices", address, "--coordinator", address],
+        env={**os.environ, "TOKENS": f"base:{TOKEN}", "DATA": "data"},
+        stdout=subprocess.PIPE,
+        stderr=log,
+    )
+    try:
+        assert process.stdout.readline().startswith(b"listening"), "the server didn't start"
+        yield process
+    finally:
+        process.kill()
+        process.wait()
+
+
+class Coordinator:
+    def __init__(self):
+        self.socket = socket.create_connection(ADDRESS, timeout=30)
+        self.lines = self.socket.makefile()
+        assert self.ask(f"login {TOKEN}") == ["ok"]
+
+    def ask(self, command):
+        self.socket.sendall(f"{command}\n".encode())
+        reply = [self.next_line()]
+        while reply[-1].split()[0] not in ("ok", "unsaved", "error"):
+            reply.append(self.next_line())
+        return reply
+
+    def next_line(self):
+        line = self.lines.readline()
+        assert line, "the server closed the connection"
+        return line.strip()
+
+    def register(self, name, interval):
+        return self.ask(f"register {name} {interval} {SECRET.hex()}")[0]
+
+    def next_event(self):
+        """Returns a name, what happened, and when that was heard."""
+        while (line := self.next_line()) == "alive":
+            pass
+        word, name, event, _ = line.split()
+        assert word == "event", line
+        return name, event, time.monotonic()
+
+
+def signed(kind, nonce, name):
+    body = b"CCM1" + kind + nonce + name.encode()
+    return body + hmac.digest(SECRET, body, "sha256")
+
+
+def check_in(name):
+    """Answers the climber's current challenge, and returns the answer."""
+    with socket.socket(type=socket.SOCK_DGRAM) as device:
+        device.settimeout(10)
+        device.sendto(signed(b"H", bytes(16), name), ADDRESS)
+        challenge = device.recv(128)
+        assert challenge == signed(b"C", challenge[5:21], name)
+        answer = signed(b"A", challenge[5:21], name)
+        device.sendto(answer, ADDRESS)
+        return answer
+
+
+def expect_steps(watcher, name, due, interval):
+    """Checks that each step is heard on time, counting from just before the check fell due."""
+    for missed, step in enumerate(["overdue", "warning", "emergency"]):
+        while (heard := watcher.next_event())[0] != name or heard[1] == "registered":
+            pass
+        lateness = heard[2] - (due + (missed + 0.5) * interval)
+        print(f"{step}: {lateness * 1000:.0f} ms late")
+        assert heard[1] == step and -0.01 < lateness < 1, (heard, lateness)
+
+
+@contextlib.contextmanager
+def stalled(process, calls):
+    """Makes these system calls hang on the server's data files, or skips the script."""
+    paths = [f"-P{os.path.abspath(path)}" for path in glob.glob("data/**", recursive=True)]
+    command = ["strace", "-fqq", "-otrace", *paths, f"-einject={calls}:delay_enter=600s"]
+    tracer = shutil.which("strace") and subprocess.Popen([*command, f"-p{process.pid}"])
+    time.sleep(1)
+    if not tracer or tracer.poll() is not None:
+        with open(os.environ["SKIP_FILE"], "w") as reason:
+            reason.write("strace can't attach to the server here")
+        sys.exit(0)
+
+    try:
+        yield
+    finally:
+        tracer.kill()
+        tracer.wait()
+
+
+def check_alarms_while_stalled(calls, interval):
+    with server() as process:
+        desk, watcher = Coordinator(), Coordinator()
+        assert desk.register("bo", 3600) == "ok"
+        watcher.ask("watch")
+        with stalled(process, calls):
+            due = time.monotonic()
+            assert desk.register("ann", interval) == "unsaved"
+            expect_steps(watcher, "ann", due, interval)
+            check_in("ann")
+            assert watcher.next_event()[:2] == ("ann", "recovered")

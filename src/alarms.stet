@@ -12,7 +12,8 @@ pub fn keep_ticking() {
 // The log keeps a record even when no coordinator is watching.
 pub fn keep_logging() {
   var next = 0
-  while station.announced.wait_until(() => Base.next_announcement() > next) {
+  while station.announced.wait_until(() => Base.next_announcement() > next or Base.has_stopped()) {
+    if Base.has_stopped() and Base.next_announcement() == next { return }
     batch = Base.announcements_from(next)
     if batch.lost > 0 { Log.line("{batch.lost} announcements weren't logged") }
     for announcement in batch.announcements {
@@ -20,6 +21,5 @@ pub fn keep_logging() {
     }
 
     next = batch.next
-    if not tasks.yield_now() { return }
   }
 }

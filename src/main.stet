@@ -24,7 +24,6 @@ data Options is cli.Cli {
 fn monitor(socket: net.Socket) {
   _ = tasks.all(
     alarms.keep_ticking,
-    alarms.keep_logging,
     () => devices.keep_receiving(socket),
     () => devices.keep_sending(socket),
   )
@@ -54,9 +53,12 @@ fn main() {
   _serving = serving.begin()
   with saved_state.Store = database.open() {
     with Base = saving.load() {
-      // A call to a stalled disk blocks its whole core, so the store has one of its own.
-      cores.each(2, core => {
-        if core == 0 { serve(options, tokens) } else { database.upkeep().run(saving.keep_saving) }
+      // A call to a stalled disk blocks its whole core, so the store and the log each have
+      // one of their own.
+      cores.each(3, core => match core {
+        0 => serve(options, tokens)
+        1 => database.upkeep().run(saving.keep_saving)
+        else => alarms.keep_logging()
       })
     }
   }

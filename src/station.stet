@@ -204,6 +204,7 @@ pub fn Station.mark_saved(edit self, changes: [Change]) {
 // Tells the tasks on other cores that there will be no more changes.
 pub fn Station.stop(edit self) {
   @is_stopped = true
+  announced.wake_all()
   changed.wake_all()
 }
 

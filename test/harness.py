@@ -91,8 +91,8 @@ def expect_steps(watcher, name, due, interval):
 
 @contextlib.contextmanager
 def stalled(process, calls):
-    """Makes these system calls hang on the server's data files, or skips the script."""
-    paths = [f"-P{os.path.abspath(path)}" for path in glob.glob("data/**", recursive=True)]
+    """Makes these system calls hang on the server's data files and log, or skips the script."""
+    paths = [f"-P{os.path.abspath(path)}" for path in glob.glob("data/*") + ["log"]]
     command = ["strace", "-fqq", "-otrace", *paths, f"-einject={calls}:delay_enter=600s"]
     tracer = shutil.which("strace") and subprocess.Popen([*command, f"-p{process.pid}"])
     time.sleep(1)
@@ -109,7 +109,7 @@ def stalled(process, calls):
 
 
 def check_alarms_while_stalled(calls, interval):
-    with server() as process:
+    with open("log", "w") as log, server(log) as process:
         desk, watcher = Coordinator(), Coordinator()
         assert desk.register("bo", 3600) == "ok"
         watcher.ask("watch")

@@ -1,5 +1,5 @@
 #!/usr/bin/env -S python3 -B
-"""Alarms and check-ins go on while every write to the disk hangs.
+"""Alarms and check-ins go on while every write to the data files and the log hangs.
 
 A scene can't show this, since a blocked call there stops all of the simulated cores.
 """

@@ -1,12 +1,13 @@
 // The tasks that start checks, raise alarms and log them.
 import tasks
 import ./station { Base }
+import ./steady_clock
 
 const tick = 100ms
 
 // This waits for nothing but its timer, so neither the network nor a coordinator can hold it up.
 pub fn keep_ticking() {
-  while tasks.sleep(tick) is :woke { Base.tick(Clock.now()) }
+  while tasks.sleep(tick) is :woke { Base.tick(steady_clock.now()) }
 }
 
 // The log keeps a record even when no coordinator is watching.

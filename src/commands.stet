@@ -2,6 +2,7 @@
 import time
 import ./feed { Announcement }
 import ./station { Standing }
+import ./steady_clock { Reading }
 import ./terms { Interval, Name, Secret }
 
 pub type Command =
@@ -35,15 +36,17 @@ pub fn parse(line: [u8]) -> Command fails Mistake {
   }
 }
 
-pub fn standing_line(standing: Standing) -> Text {
+pub fn standing_line(standing: Standing, clock: Reading) -> Text {
   Standing { name, stage, interval, emergency_at } = standing
-  "climber {name} {stage.name} {interval.seconds()} {time_text(emergency_at)}\n"
+  "climber {name} {stage.name} {interval.seconds()} {time_text(emergency_at, clock)}\n"
 }
 
-pub fn announcement_line(announcement: Announcement) -> Text {
+pub fn announcement_line(announcement: Announcement, clock: Reading) -> Text {
   Announcement { at, name, event } = announcement
-  "event {name} {event.word()} {time_text(at)}\n"
+  "event {name} {event.word()} {time_text(at, clock)}\n"
 }
 
 // In UTC, to the second, as in 2027-03-01T09:00:30Z.
-fn time_text(moment: Moment) -> Text { time.Timestamp.of(moment).format_fixed(0) }
+fn time_text(moment: Moment, clock: Reading) -> Text {
+  time.Timestamp.of(clock.to_wall(moment)).format_fixed(0)
+}

@@ -7,6 +7,7 @@ import ./commands { Command }
 import ./feed { Batch }
 import ./saving
 import ./station { Base, Refusal }
+import ./steady_clock { Time }
 import ./terms { Name }
 
 const max_line_size = 1_024
@@ -53,9 +54,10 @@ fn check_login(edit connection: listener.Connection, tokens: config.Tokens) -> B
 
 fn run(edit connection: listener.Connection, command: Command) {
   match command {
-    :register(name, interval, secret) =>
-      connection.send(reply_to_change(name, Base.register(name, secret, interval, Clock.now())))
-    :remove(name) => connection.send(reply_to_change(name, Base.remove(name, Clock.now())))
+    :register(name, interval, secret) => connection.send(
+      reply_to_change(name, Base.register(name, secret, interval, steady_clock.now()))
+    )
+    :remove(name) => connection.send(reply_to_change(name, Base.remove(name, steady_clock.now())))
     :status => send_standings(edit connection)
     :history => send_history(edit connection)
     :watch => watch(edit connection)
@@ -69,16 +71,18 @@ fn reply_to_change(name: Name, refusal: Refusal?) -> Text {
 }
 
 fn send_standings(edit connection: listener.Connection) {
+  clock = Time.read()
   for standing in Base.standings().sorted_by(standing => standing.name) {
-    connection.send(commands.standing_line(standing))
+    connection.send(commands.standing_line(standing, clock))
   }
 
   connection.send("ok\n")
 }
 
 fn send_batch(edit connection: listener.Connection, batch: Batch) {
+  clock = Time.read()
   for announcement in batch.announcements {
-    connection.send(commands.announcement_line(announcement))
+    connection.send(commands.announcement_line(announcement, clock))
   }
 }
 

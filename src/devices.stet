@@ -3,6 +3,7 @@ import net
 import tasks
 import ./packet
 import ./station { Base }
+import ./steady_clock
 
 const send_gap = 100ms
 
@@ -33,10 +34,10 @@ fn handle_datagram(socket: net.Socket, bytes: [u8], sender: net.Peer) {
   call = packet.parse(bytes) else return
   match call.kind {
     :hello => {
-      challenge = Base.reply_to_hello(call, Clock.now()) else return
+      challenge = Base.reply_to_hello(call, steady_clock.now()) else return
       _ = tasks.limit_waits(max_reply_wait, () => Udp.reply(socket, sender, challenge.bytes()))
     }
-    :answer => Base.receive_answer(call, sender, Clock.now())
+    :answer => Base.receive_answer(call, sender, steady_clock.now())
     :challenge => {}
   }
 }
@@ -44,7 +45,7 @@ fn handle_datagram(socket: net.Socket, bytes: [u8], sender: net.Peer) {
 // A send that fails is like one that's lost, and is made good by the next resend.
 pub fn keep_sending(socket: net.Socket) {
   while tasks.sleep(send_gap) is :woke {
-    for (address, challenge) in Base.challenges_to_send(Clock.now()) {
+    for (address, challenge) in Base.challenges_to_send(steady_clock.now()) {
       _ = Udp.reply(socket, address, challenge.bytes())
       if not tasks.yield_now() { return }
     }

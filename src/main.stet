@@ -15,6 +15,7 @@ import ./coordinator
 import ./devices
 import ./saving { database }
 import ./station { Base }
+import ./steady_clock { Time }
 
 data Options is cli.Cli {
   devices: net.Address,      // where devices call, over UDP
@@ -44,6 +45,15 @@ fn serve(options: Options, tokens: config.Tokens) {
   Base.stop()
 }
 
+// A call to a stalled disk blocks its whole core, so the store and the log each have their own.
+fn run(options: Options, tokens: config.Tokens) {
+  cores.each(3, core => match core {
+    0 => serve(options, tokens)
+    1 => database.upkeep().run(saving.keep_saving)
+    else => alarms.keep_logging()
+  })
+}
+
 // The exit code is 2 for a bad setting, 3 if the data is in use, 4 if it's damaged, and 1 for any
 // other failure.
 fn main() {
@@ -52,14 +62,8 @@ fn main() {
   tokens = config.tokens_from_env("TOKENS")
   _serving = serving.begin()
   with saved_state.Store = database.open() {
-    with Base = saving.load() {
-      // A call to a stalled disk blocks its whole core, so the store and the log each have
-      // one of their own.
-      cores.each(3, core => match core {
-        0 => serve(options, tokens)
-        1 => database.upkeep().run(saving.keep_saving)
-        else => alarms.keep_logging()
-      })
+    with Time = saving.load_clock() {
+      with Base = saving.load_station() { run(options, tokens) }
     }
   }
 }

@@ -9,12 +9,17 @@ import server/saved_state
 import server/store
 import ./climber { Record }
 import ./station { Base, Change, Station }
+import ./steady_clock { Reading, SteadyClock, Time }
 import ./terms { Name }
 
 const retry_gap = 1s
 const max_wait_for_save = 5s
 
-pub type Saved { climbers: store.Table<Name, Record> = store.Table() }
+// The clock's reading is saved this often even if nothing changes. If the machine's clock is set
+// back across a restart, the server carries on from there.
+const max_gap_between_saves = 10s
+
+pub type Saved { climbers: store.Table<Name, Record> = store.Table(), clock: Reading? = none }
 
 pub Saved is store.Tables
 
@@ -25,11 +30,14 @@ pub Saved is saved_state.Stored {
 
 pub const database = saved_state.Database<Saved>.new()
 
-pub fn load() -> Station {
-  Station.restore(database.state().climbers.all().to_list(), Clock.now())
+pub fn load_clock() -> SteadyClock { SteadyClock.start(database.state().clock) }
+
+pub fn load_station() -> Station {
+  Station.restore(database.state().climbers.all().to_list(), steady_clock.now())
 }
 
-fn Saved.apply(edit self, changes: [Change]) {
+fn Saved.apply(edit self, changes: [Change], clock: Reading) {
+  @clock = clock
   for change in changes {
     if change.record is some(record) {
       @climbers.put(change.name, record)
@@ -42,9 +50,12 @@ fn Saved.apply(edit self, changes: [Change]) {
 // A save that fails may still have happened, but repeating it does no harm.
 fn save_changes() {
   changes = Base.unsaved_changes()
+  clock = Time.read()
 
   // If the store stops this work, the monitor has to go on.
-  tasks.isolated(() => database.change(rules.no_caller(), (saved, _) => saved.apply(changes)))
+  tasks.isolated(
+    () => database.change(rules.no_caller(), (saved, _) => saved.apply(changes, clock))
+  )
   Base.mark_saved(changes)
 }
 
@@ -52,7 +63,11 @@ fn save_changes() {
 // makes one last try.
 pub fn keep_saving() {
   var is_failing = false
-  while station.changed.wait_until(() => Base.has_unsaved_changes() or Base.has_stopped()) {
+  while not tasks.is_canceled() {
+    _ = station.changed.wait_until(
+      max_gap_between_saves,
+      () => Base.has_unsaved_changes() or Base.has_stopped(),
+    )
     is_last_try = Base.has_stopped()
     save_changes() catch e {
       if not is_failing { Log.line("can't save, but still monitoring: {e}") }

@@ -1,0 +1,36 @@
+// The clock that deadlines are measured on. The machine's own can be set back, which would put off
+// every emergency. This one follows it forward, but never runs slower than real time.
+must not panic
+
+pub locked port Time = SteadyClock { read }
+
+// This clock's time and the machine's, at one instant. They differ only if the machine's has been
+// set back.
+pub data Reading { now: Moment, wall: Moment }
+
+// Converts a time on this clock to the machine's, which is the one that people are shown.
+pub fn Reading.to_wall(self, moment: Moment) -> Moment { moment - (@now - @wall) }
+
+pub type SteadyClock { latest: Reading, monotonic: MonotonicTime }
+
+// Carries on from the last reading that was saved. Only the machine's clock can tell how long the
+// server was down, and if that has gone back, it's taken to be no time.
+pub fn SteadyClock.start(saved: Reading?) -> SteadyClock {
+  wall = Clock.now()
+  now = if saved is some(last) { last.now + max(wall - last.wall, 0s) } else { wall }
+  SteadyClock { latest: Reading { now, wall }, monotonic: Clock.monotonic() }
+}
+
+fn SteadyClock.advance(edit self, wall: Moment, monotonic: MonotonicTime) {
+  @latest = Reading { now: max(@latest.now + (monotonic - @monotonic), wall), wall }
+  @monotonic = monotonic
+}
+
+pub fn SteadyClock.read(edit self) -> Reading {
+  // In the other order, a pause between the two calls would be counted twice.
+  wall = Clock.now()
+  @advance(wall, Clock.monotonic())
+  @latest
+}
+
+pub fn now() -> Moment { Time.read().now }

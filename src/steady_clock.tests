@@ -1,0 +1,63 @@
+import server/scenarios { kill, move_clock, start, wait }
+import ./scenes { ask, call, check_in, prepare_answer, register, stage_of, with_server }
+
+with scenarios
+
+test "setting the clock back puts nothing off, and times are shown as it now reads" {
+  with_server(() => {
+    register("ann")
+    answer = prepare_answer("ann")
+    move_clock(-1h)
+    wait(61s)
+    _ = call("ann", answer)
+    wait(90s)
+    expect ask("status") == "climber ann emergency 60 2027-03-01T08:02:30Z\nok\n"
+  })
+}
+
+test "setting the clock back and then right again raises no alarm" {
+  with_server(() => {
+    register("ann")
+    move_clock(-1h)
+    wait(1s)
+    move_clock(1h)
+    wait(1s)
+    expect ask("status") == "climber ann ok 60 2027-03-01T09:02:30Z\nok\n"
+  })
+}
+
+test "a jump forward counts as time that has passed, and a climber can recover from it" {
+  with_server(() => {
+    register("ann")
+    move_clock(1h)
+    wait(1s)
+    expect stage_of("ann") == "emergency"
+    _ = check_in("ann")
+    expect stage_of("ann") == "ok"
+  })
+}
+
+test "after the clock was set back, the time that the server is down still counts" {
+  with_server(() => {
+    register("ann")
+    move_clock(-1h)
+    wait(11s)
+    kill()
+    wait(140s)
+    start([])
+    expect stage_of("ann") == "emergency"
+  })
+}
+
+test "if the clock is set back while the server is down, it carries on from where it was" {
+  with_server(() => {
+    register("ann")
+    wait(145s)
+    kill()
+    move_clock(-24h)
+    start([])
+    expect stage_of("ann") == "warning"
+    wait(15s)
+    expect stage_of("ann") == "emergency"
+  })
+}

@@ -39,11 +39,31 @@ pub fn Climber.record(self) -> Record { Record { secret: @secret, interval: @int
 
 // Checks are an interval apart, and a reply is missed half an interval after its check fell due.
 pub fn Climber.deadline(self, stage: Stage) -> Moment {
+  claim if stage is :overdue { result == @due + @interval / 2 }
+  claim if stage is :warning { result == @due + @interval * 3 / 2 }
+  claim if stage is :emergency { result == @due + @interval * 5 / 2 }
+
   @due + (@interval * (stage.missed_replies - 1) + @interval / 2)
+}
+
+// Every step whose deadline has come has been taken.
+pub spec fn Climber.is_up_to_date(self, now: Moment) -> Bool {
+  (now < @deadline(:overdue) or @stage is :overdue | :warning | :emergency)
+    and (now < @deadline(:warning) or @stage is :warning | :emergency)
+    and (now < @deadline(:emergency) or @stage is :emergency)
 }
 
 // Moves the climber to the stage that they've reached by `now`, and returns each step on the way.
 pub fn Climber.escalate(edit self, now: Moment) -> List<Stage> {
+  // No step is late, and none is early.
+  claim @is_up_to_date(now)
+  claim @stage == old @stage or now >= @deadline(@stage)
+
+  // The steps are the stages after the old one, up to the new one, in order.
+  claim result.size == @stage.missed_replies - old @stage.missed_replies
+  claim every at, step in result { step.missed_replies == old @stage.missed_replies + 1 + at }
+  claim self == Climber { ..old self, stage: @stage }
+
   var steps = List<Stage>()
   for stage in Stage.all {
     if stage.missed_replies > @stage.missed_replies and now >= @deadline(stage) {
@@ -80,8 +100,37 @@ pub fn Climber.challenge_packet(self, name: Name, challenge: Challenge) -> Packe
 
 pub fn Climber.has_signed(self, call: Packet) -> Bool { call.is_signed_with(@secret) }
 
+pub spec fn Climber.is_answered_by(self, call: Packet, now: Moment) -> Bool {
+  @challenge is some(challenge)
+    and now < challenge.issued + @interval
+    and call.kind is :answer
+    and call.nonce == challenge.nonce
+    and call.is_signed_with(@secret)
+}
+
 // Returns whether the call counted as a sign of life.
 pub fn Climber.accept_answer(edit self, call: Packet, now: Moment) -> Bool {
+  // The correct answer to the current challenge counts, and any other call changes nothing.
+  claim result == (old self).is_answered_by(call, now)
+  claim if not result { self == old self }
+
+  // It counts once: nothing at all counts after it, until there's a new challenge.
+  claim if result {
+    every later: Packet {
+      every at: Moment { not @is_answered_by(later, at) }
+    }
+  }
+
+  // Holding an answer back gains nothing, since the deadlines don't depend on when it arrives.
+  claim if result {
+    old @challenge is some(challenge) and @due == challenge.issued + @interval
+  }
+
+  claim @secret == old @secret and @interval == old @interval
+
+  // A climber who has just answered isn't missing.
+  claim if result { @stage is :ok and now < @deadline(:overdue) }
+
   challenge = @current_challenge(now) else return false
   if call.kind is not :answer or call.nonce != challenge.nonce { return false }
   if not @has_signed(call) { return false }

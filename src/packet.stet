@@ -43,6 +43,8 @@ pub fn signed(kind: Kind, nonce: Nonce, name: Name, secret: Secret) -> Packet {
 }
 
 pub fn Packet.is_signed_with(self, secret: Secret) -> Bool {
+  claim result == (sha256.hmac_of(secret, signed_part(@kind, @nonce, @name)) == @code)
+
   sha256.verify(secret, signed_part(@kind, @nonce, @name), @code)
 }
 

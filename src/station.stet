@@ -59,6 +59,10 @@ pub fn Station.restore(records: [(Name, Record)], now: Moment) -> Station {
   station
 }
 
+spec fn Station.emergency_at(self, name: Name) -> Moment? {
+  @climbers.get(name)?.deadline(:emergency)
+}
+
 pub type Refusal = name_taken | full | unknown_name
 
 // What a coordinator is shown of a climber.
@@ -73,6 +77,9 @@ pub fn Station.register(
   interval: Interval,
   now: Moment,
 ) -> Refusal? {
+  // Registering again doesn't put off anyone's emergency.
+  claim every other, climber in old @climbers { @climbers.get(other) == climber }
+
   if @climbers.get(name) is some(known) {
     return if known.has_terms(secret, interval) { none } else { :name_taken }
   }
@@ -107,6 +114,9 @@ pub fn Station.standings(self) -> List<Standing> {
 
 // Takes each step and issues each challenge that has come due.
 pub fn Station.tick(edit self, now: Moment) {
+  claim every name: Name { @emergency_at(name) == (old self).emergency_at(name) }
+  claim every _, climber in @climbers { climber.is_up_to_date(now) }
+
   for name, edit climber in @climbers {
     escalate(edit climber, edit @feed, name, now)
     if climber.needs_challenge(now) { climber.issue_challenge(packet.random_nonce(), now) }
@@ -114,6 +124,8 @@ pub fn Station.tick(edit self, now: Moment) {
 }
 
 fn escalate(edit climber: Climber, edit feed: Feed, name: Name, now: Moment) {
+  claim climber.is_up_to_date(now)
+
   for stage in climber.escalate(now) { announce(edit feed, now, name, :escalated(stage)) }
 }
 
@@ -127,6 +139,14 @@ pub fn Station.reply_to_hello(self, hello: Packet, now: Moment) -> Packet? {
 }
 
 pub fn Station.receive_answer(edit self, call: Packet, sender: net.Peer, now: Moment) {
+  // No call moves anyone's emergency, but the correct answer to their own current challenge.
+  claim every name: Name {
+    @emergency_at(name) == (old self).emergency_at(name)
+      or (name == call.name
+        and (old @climbers).get(name) is some(climber)
+        and climber.is_answered_by(call, now))
+  }
+
   edit climber = @climbers.get(call.name) else return
 
   // A deadline may have passed since the last tick, and its step still has to be announced.
@@ -141,6 +161,8 @@ pub fn Station.receive_answer(edit self, call: Packet, sender: net.Peer, now: Mo
 
 // Returns the unanswered challenges that should be sent now, for the first time or again.
 pub fn Station.challenges_to_send(edit self, now: Moment) -> List<(net.Peer, Packet)> {
+  claim @climbers == old @climbers
+
   var outgoing = List<(net.Peer, Packet)>()
   for name, edit contact in @contacts {
     climber = @climbers.get(name) else panic("a contact is removed with its climber")
@@ -167,6 +189,7 @@ fn announce(edit feed: Feed, at: Moment, name: Name, event: Event) {
 pub fn Station.next_announcement(self) -> Int { @feed.next }
 
 pub fn Station.announcements_from(self, number: Int) -> Batch {
+  if not 0 <= number <= @feed.next { panic("a reader's number comes from the feed") }
   @feed.read_from(number, batch_size)
 }
 

@@ -22,6 +22,9 @@ pub fn SteadyClock.start(saved: Reading?) -> SteadyClock {
 }
 
 fn SteadyClock.advance(edit self, wall: Moment, monotonic: MonotonicTime) {
+  // Whatever the machine's clock says, this one moves on by at least the time that has passed.
+  claim @latest.now >= old @latest.now + (monotonic - old @monotonic) and @monotonic == monotonic
+
   @latest = Reading { now: max(@latest.now + (monotonic - @monotonic), wall), wall }
   @monotonic = monotonic
 }

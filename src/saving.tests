@@ -75,6 +75,18 @@ test "a failing disk stops neither check-ins nor alarms, and saving resumes" {
   })
 }
 
+test "a server that starts on a full disk still raises alarms" {
+  with_server(() => {
+    register("ann")
+    kill()
+    set_disk_fault(:full)
+    start([])
+    _ = watch("desk")
+    wait(3m)
+    expect news("desk") == ["ann overdue", "ann warning", "ann emergency"]
+  })
+}
+
 test "a removal that's made while the registration is being saved is saved too" {
   with_server(() => {
     set_disk_fault(:slow(1s))

@@ -65,7 +65,7 @@ A command is one line. Its reply ends with a line that's `ok`, `unsaved` or `err
 - The reasons are `bad_name`, `bad_interval`, `bad_secret`, `name_taken`, `unknown_name` and `full` (at 10,000 climbers). After `login_first`, `bad_token`, `try_later` or `bad_command`, the connection is closed.
 
 ## What's proved
-These are about the functions in src/climber.stet, src/station.stet and src/steady_clock.stet, for any packet and any time that they're given.
+These are about the functions in src/packet.stet, src/climber.stet, src/station.stet and src/steady_clock.stet, for any packet and any time that they're given.
 - A call counts exactly when it's an answer to the climber's current, unexpired challenge, with the right code. After that, nothing counts until there's a new challenge.
 - No other answer moves anyone's emergency deadline, and nor does a timer tick, a resend or a repeated registration. A hello can only read.
 - The deadlines that an answer sets don't depend on when it arrived, and it leaves the climber `ok`.

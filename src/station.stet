@@ -117,6 +117,11 @@ pub fn Station.tick(edit self, now: Moment) {
   claim every name: Name { @emergency_at(name) == (old self).emergency_at(name) }
   claim every _, climber in @climbers { climber.is_up_to_date(now) }
 
+  // No alarm is raised early.
+  claim every name, climber in @climbers {
+    climber.stage == (old @climbers).get(name)?.stage or now >= climber.deadline(climber.stage)
+  }
+
   for name, edit climber in @climbers {
     escalate(edit climber, edit @feed, name, now)
     if climber.needs_challenge(now) { climber.issue_challenge(packet.random_nonce(), now) }
@@ -125,6 +130,7 @@ pub fn Station.tick(edit self, now: Moment) {
 
 fn escalate(edit climber: Climber, edit feed: Feed, name: Name, now: Moment) {
   claim climber.is_up_to_date(now)
+  claim climber.stage == old climber.stage or now >= climber.deadline(climber.stage)
 
   for stage in climber.escalate(now) { announce(edit feed, now, name, :escalated(stage)) }
 }
@@ -145,6 +151,15 @@ pub fn Station.receive_answer(edit self, call: Packet, sender: net.Peer, now: Mo
       or (name == call.name
         and (old @climbers).get(name) is some(climber)
         and climber.is_answered_by(call, now))
+  }
+
+  // That answer always counts, and uses up the challenge.
+  claim if (old @climbers).get(call.name) is some(before) and before.is_answered_by(call, now) {
+    @climbers.get(call.name) is some(after)
+      and after.stage is :ok
+      and after.challenge is none
+      and before.challenge is some(challenge)
+      and after.due == challenge.issued + before.interval
   }
 
   edit climber = @climbers.get(call.name) else return

@@ -77,7 +77,7 @@ That an old answer doesn't fit a new challenge rests on the nonces being random,
 
 ## What's only tested
 - On a simulated network, disk and clock: the packet layout, issuing and resending challenges, that ticks happen, that each step reaches the coordinators, logins, that secrets aren't shown, and restarts, power cuts, failing disks and changes of date.
-- On the built program, by the scripts in test/ and slow/: that steps come on time in a flood of junk and replays, with 10,000 climbers, and while the disk hangs. They allow a second, and it's usually under a tenth.
+- On the built program, by the scripts in test/ and slow/: that steps come on time in a flood of junk and replays, with 10,000 climbers, and while the disk hangs. They allow a second, and it's usually about a tenth or less.
 
 ## The code
 | In src/ | What's there |

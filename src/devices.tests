@@ -1,4 +1,4 @@
-import server/scenarios { checkpoint, wait }
+import server/scenarios { checkpoint, move_clock, wait }
 import ./packet { Nonce, Packet }
 import ./scenes {
   answer_to, ask, call, check_in, hello, news, prepare_answer, register, signed, stage_of, watch,
@@ -79,12 +79,13 @@ test "an answer that's held back gains no time" {
 test "copies of an answer that arrive together end an emergency once" {
   with_server(() => {
     register("ann")
-    wait(160s)
+    move_clock(160s)  // Waiting would leave time to try fewer orders.
+    wait(200ms)
     _ = watch("desk")
     answer = prepare_answer("ann")
     simulate(only: [], () => { _ = tasks.map_index(3, i => call("relay-{i}", answer)) })
     expect news("desk") == ["ann recovered"]
-    expect ask("status") == "climber ann ok 60 2027-03-01T09:05:30Z\nok\n"
+    expect ask("status") == "climber ann ok 60 2027-03-01T09:06:10Z\nok\n"
   })
 }
 

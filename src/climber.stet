@@ -29,6 +29,10 @@ pub fn Climber.has_terms(self, secret: Secret, interval: Interval) -> Bool {
   @secret == secret and @interval == interval
 }
 
+pub spec fn Climber.has_terms_of(self, other: Climber) -> Bool {
+  @secret == other.secret and @interval == other.interval
+}
+
 // What's saved of a climber. The stage follows from `due`. The challenge is left out, so that no
 // answer from before a restart can count after it.
 pub data Record { secret: Secret, interval: Interval, due: Moment }
@@ -53,6 +57,26 @@ pub spec fn Climber.is_up_to_date(self, now: Moment) -> Bool {
     and (now < @deadline(:emergency) or @stage is :emergency)
 }
 
+// The climber as time alone leaves them at `now`: at the last stage whose deadline has come, unless
+// they were already past it.
+pub spec fn Climber.as_of(self, now: Moment) -> Climber {
+  reached = if now >= @deadline(:emergency) {
+    Stage.emergency
+  } else if now >= @deadline(:warning) {
+    Stage.warning
+  } else if now >= @deadline(:overdue) {
+    Stage.overdue
+  } else {
+    Stage.ok
+  }
+
+  if reached.missed_replies > @stage.missed_replies {
+    Climber { ..self, stage: reached }
+  } else {
+    self
+  }
+}
+
 // Moves the climber to the stage that they've reached by `now`, and returns each step on the way.
 pub fn Climber.escalate(edit self, now: Moment) -> List<Stage> {
   // No step is late, and none is early.
@@ -63,6 +87,7 @@ pub fn Climber.escalate(edit self, now: Moment) -> List<Stage> {
   claim result.size == @stage.missed_replies - old @stage.missed_replies
   claim every at, step in result { step.missed_replies == old @stage.missed_replies + 1 + at }
   claim self == Climber { ..old self, stage: @stage }
+  claim self == (old self).as_of(now)
 
   var steps = List<Stage>()
   for stage in Stage.all {

@@ -47,6 +47,7 @@ pub type Station {
   unsaved: Set<Name> = Set(),
   is_stopped: Bool = false,
 }
+  claim every name, _ in @contacts { @climbers.has(name) }
 
 // The steps that have come due are announced, even those that were announced before the restart.
 pub fn Station.restore(records: [(Name, Record)], now: Moment) -> Station {
@@ -61,6 +62,15 @@ pub fn Station.restore(records: [(Name, Record)], now: Moment) -> Station {
 
 spec fn Station.emergency_at(self, name: Name) -> Moment? {
   @climbers.get(name)?.deadline(:emergency)
+}
+
+// Everyone else is as they were, and their challenges go to the same place.
+spec fn Station.changes_only(self, name: Name, since: Station) -> Bool {
+  every other: Name {
+    other == name
+      or (@climbers.get(other) == since.climbers.get(other)
+        and @contacts.get(other) == since.contacts.get(other))
+  }
 }
 
 pub type Refusal = name_taken | full | unknown_name
@@ -131,6 +141,7 @@ pub fn Station.tick(edit self, now: Moment) {
 fn escalate(edit climber: Climber, edit feed: Feed, name: Name, now: Moment) {
   claim climber.is_up_to_date(now)
   claim climber.stage == old climber.stage or now >= climber.deadline(climber.stage)
+  claim climber == (old climber).as_of(now)
 
   for stage in climber.escalate(now) { announce(edit feed, now, name, :escalated(stage)) }
 }
@@ -144,13 +155,15 @@ pub fn Station.reply_to_hello(self, hello: Packet, now: Moment) -> Packet? {
   if climber.has_signed(hello) { climber.challenge_packet(hello.name, challenge) } else { none }
 }
 
+spec fn Station.is_answered_by(self, call: Packet, now: Moment) -> Bool {
+  @climbers.get(call.name) is some(climber) and climber.is_answered_by(call, now)
+}
+
 pub fn Station.receive_answer(edit self, call: Packet, sender: net.Peer, now: Moment) {
   // No call moves anyone's emergency, but the correct answer to their own current challenge.
   claim every name: Name {
     @emergency_at(name) == (old self).emergency_at(name)
-      or (name == call.name
-        and (old @climbers).get(name) is some(climber)
-        and climber.is_answered_by(call, now))
+      or (name == call.name and (old self).is_answered_by(call, now))
   }
 
   // That answer always counts, and uses up the challenge.
@@ -160,7 +173,19 @@ pub fn Station.receive_answer(edit self, call: Packet, sender: net.Peer, now: Mo
       and after.challenge is none
       and before.challenge is some(challenge)
       and after.due == challenge.issued + before.interval
+      and after.has_terms_of(before)
+      and @contacts.get(call.name) == Contact { address: sender }
   }
+
+  // Any other call does only what time would have done without it. It can't end an alarm, raise one
+  // early, use up the challenge or change where challenges are sent.
+  claim if not (old self).is_answered_by(call, now) {
+    @climbers.get(call.name) == (old @climbers).get(call.name)?.as_of(now)
+      and identical(@contacts, old @contacts)
+      and identical(@unsaved, old @unsaved)
+  }
+
+  claim @changes_only(call.name, since: old self)
 
   edit climber = @climbers.get(call.name) else return
 

@@ -104,6 +104,9 @@ pub fn Climber.escalate(edit self, now: Moment) -> List<Stage> {
 
 // A challenge lasts one interval, whether or not the next has been issued by then.
 pub fn Climber.current_challenge(self, now: Moment) -> Challenge? {
+  claim result is none or result == @challenge
+  claim (result is not none) == (@challenge is some(latest) and now < latest.issued + @interval)
+
   challenge = try @challenge
   if now < challenge.issued + @interval { challenge } else { none }
 }
@@ -119,7 +122,20 @@ pub fn Climber.issue_challenge(edit self, take nonce: Nonce, now: Moment) {
   @challenge = Challenge { nonce, issued: now }
 }
 
+// What a tick at `now` does to a climber's challenge. One that's current is left alone, so that an
+// answer on its way still counts. Otherwise there's a new one as soon as a check is due.
+pub spec fn Climber.is_challenged_on_time(self, before: Climber, now: Moment) -> Bool {
+  if before.current_challenge(now) is none and now >= before.due {
+    @challenge is some(challenge) and challenge.issued == now
+  } else {
+    @challenge == before.challenge
+  }
+}
+
 pub fn Climber.challenge_packet(self, name: Name, challenge: Challenge) -> Packet {
+  claim result.kind is :challenge and result.nonce == challenge.nonce and result.name == name
+  claim @has_signed(result)
+
   packet.signed(:challenge, challenge.nonce, name, @secret)
 }
 

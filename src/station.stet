@@ -49,6 +49,11 @@ pub type Station {
 }
   claim every name, _ in @contacts { @climbers.has(name) }
 
+  // Nothing but a removal or an answer can forget a climber or move their deadlines.
+  claim every method except [remove, receive_answer] {
+    every name, climber in old @climbers { @record_of(name) == climber.record() }
+  }
+
 // The steps that have come due are announced, even those that were announced before the restart.
 pub fn Station.restore(records: [(Name, Record)], now: Moment) -> Station {
   var station = Station {}
@@ -90,6 +95,29 @@ pub fn Station.register(
   // Registering again doesn't put off anyone's emergency.
   claim every other, climber in old @climbers { @climbers.get(other) == climber }
 
+  // A new name is accepted while there's room for it, and a known one if its terms are the same.
+  claim match (old @climbers).get(name) {
+    some(known) => if known.has_terms(secret, interval) {
+      result is none
+    } else {
+      result is some(:name_taken)
+    }
+    none => if old @climbers.size < 10_000 { result is none } else { result is some(:full) }
+  }
+
+  // A new climber's first check is due at once, and has its challenge.
+  claim if result is none and not (old @climbers).has(name) {
+    @climbers.get(name) is some(added)
+      and added.record() == Record { secret, interval, due: now }
+      and added.stage is :ok
+      and added.challenge?.issued == now
+      and not @contacts.has(name)
+  } else {
+    identical(self, old self)
+  }
+
+  claim @changes_only(name, since: old self)
+
   if @climbers.get(name) is some(known) {
     return if known.has_terms(secret, interval) { none } else { :name_taken }
   }
@@ -104,6 +132,15 @@ pub fn Station.register(
 }
 
 pub fn Station.remove(edit self, name: Name, now: Moment) -> Refusal? {
+  claim if (old @climbers).has(name) {
+    result is none
+  } else {
+    result is some(:unknown_name) and identical(self, old self)
+  }
+
+  claim not @climbers.has(name) and not @contacts.has(name)
+  claim @changes_only(name, since: old self)
+
   if @climbers.swap_remove(name) is none { return :unknown_name }
   @contacts.swap_remove(name)
   announce(edit @feed, now, name, :removed)

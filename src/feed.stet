@@ -17,12 +17,22 @@ pub fn Event.word(self) -> Str {
   }
 }
 
-// Only the latest `capacity` are kept.
-pub type Feed { capacity: Size, kept: Deque<Announcement> = Deque(), pub readonly next: Int = 0 }
+// Only the latest `capacity` are kept. For proofs, `history` has all that there have been.
+pub type Feed {
+  pub readonly capacity: Size,
+  kept: Deque<Announcement> = Deque(),
+  pub readonly next: Int = 0,
+  pub readonly history: ProofOnly<List<Announcement>> = proof_only([]),
+}
+  claim @next == @history.size and @kept.size == min(@capacity, @next)
+  claim @kept.items() == @history[@next - @kept.size..]
 
 pub fn Feed.new(capacity: Size) -> Feed { Feed { capacity } }
 
 pub fn Feed.add(edit self, take announcement: Announcement) {
+  claim @history == old @history + [announcement] and @capacity == old @capacity
+
+  @history = proof_only(@history + [announcement])
   @kept.push_back(announcement)
   if @kept.size > @capacity { @kept.pop_front() }
   @next += 1
@@ -34,6 +44,12 @@ pub data Batch { lost: Int, announcements: List<Announcement>, next: Int }
 
 pub fn Feed.read_from(self, number: Int, limit: Size) -> Batch {
   require 0 <= number <= @next
+
+  // A reader who carries on from `next` gets each announcement once and in order, and loses one
+  // only by falling more than `capacity` behind.
+  claim result.lost == max(@next - number - @capacity, 0)
+  claim result.next == min(number + result.lost + limit, @next)
+  claim result.announcements == @history[number + result.lost..result.next]
 
   oldest = @next - @kept.size
   first = max(number, oldest)

@@ -48,6 +48,7 @@ pub type Station {
   is_stopped: Bool = false,
 }
   claim every name, _ in @contacts { @climbers.has(name) }
+  claim @feed.capacity == max_announcements
 
   // Nothing but a removal or an answer can forget a climber or move their deadlines.
   claim every method except [remove, receive_answer] {
@@ -332,6 +333,11 @@ fn announce(edit feed: Feed, at: Moment, name: Name, event: Event) {
 pub fn Station.next_announcement(self) -> Int { @feed.next }
 
 pub fn Station.announcements_from(self, number: Int) -> Batch {
+  // A reader gets what follows their number, unless they're more than 100,000 behind.
+  claim result.lost == max(@feed.next - number - 100_000, 0)
+  claim result.announcements == @feed.history[number + result.lost..result.next]
+  claim number == @feed.next or not result.announcements.is_empty()
+
   if not 0 <= number <= @feed.next { panic("a reader's number comes from the feed") }
   @feed.read_from(number, batch_size)
 }

@@ -122,14 +122,16 @@ pub fn Climber.issue_challenge(edit self, take nonce: Nonce, now: Moment) {
   @challenge = Challenge { nonce, issued: now }
 }
 
-// What a tick at `now` does to a climber's challenge. One that's current is left alone, so that an
+// What a tick at `now` makes of a climber. A challenge that's current is left alone, so that an
 // answer on its way still counts. Otherwise there's a new one as soon as a check is due.
-pub spec fn Climber.is_challenged_on_time(self, before: Climber, now: Moment) -> Bool {
-  if before.current_challenge(now) is none and now >= before.due {
-    @challenge is some(challenge) and challenge.issued == now
-  } else {
-    @challenge == before.challenge
-  }
+pub spec fn Climber.is_ticked(self, before: Climber, now: Moment) -> Bool {
+  @record() == before.record()
+    and @stage == before.as_of(now).stage
+    and if before.current_challenge(now) is none and now >= before.due {
+      @challenge?.issued == now
+    } else {
+      @challenge == before.challenge
+    }
 }
 
 pub fn Climber.challenge_packet(self, name: Name, challenge: Challenge) -> Packet {

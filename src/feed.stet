@@ -38,6 +38,26 @@ pub fn Feed.add(edit self, take announcement: Announcement) {
   @next += 1
 }
 
+pub spec fn Feed.news_of(self, name: Name) -> [Announcement] {
+  @history.filter(announcement => announcement.name == name)
+}
+
+// The stage that someone who has read every announcement takes a climber to be in.
+pub spec fn Feed.stage_told(self, name: Name) -> Stage {
+  if @news_of(name).last()?.event is some(:escalated(stage)) { stage } else { :ok }
+}
+
+// The announcements of a climber's steps from one stage up to another: one for each, in order.
+pub spec fn steps(at: Moment, name: Name, from: Stage, to: Stage) -> [Announcement] {
+  all = [
+    Announcement { at, name, event: :escalated(:overdue) },
+    Announcement { at, name, event: :escalated(:warning) },
+    Announcement { at, name, event: :escalated(:emergency) },
+  ]
+
+  all[from.missed_replies..max(from.missed_replies, to.missed_replies)]
+}
+
 // Up to `limit` announcements, and the number of the one that follows them. `lost` is how many the
 // reader wanted before those, which are no longer kept.
 pub data Batch { lost: Int, announcements: List<Announcement>, next: Int }

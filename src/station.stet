@@ -5,7 +5,7 @@ must only panic explicitly
 import net
 import tasks
 import ./climber { Climber, Record, Stage }
-import ./feed { Announcement, Batch, Event, Feed }
+import ./feed { Announcement, Batch, Event, Feed, steps }
 import ./packet { Packet }
 import ./terms { Interval, Name, Secret }
 
@@ -49,6 +49,14 @@ pub type Station {
 }
   claim every name, _ in @contacts { @climbers.has(name) }
   claim @feed.capacity == max_announcements
+
+  // The announcements never leave a coordinator with the wrong idea of a climber's stage.
+  claim every name, climber in @climbers { @feed.stage_told(name) == climber.stage }
+
+  // These four each claim just what they announce, and nothing else announces anything.
+  claim every method except [register, remove, tick, receive_answer] {
+    @feed.history == old @feed.history
+  }
 
   // Nothing but a removal or an answer can forget a climber or move their deadlines.
   claim every method except [remove, receive_answer] {
@@ -113,6 +121,7 @@ pub fn Station.register(
       and added.stage is :ok
       and added.challenge?.issued == now
       and not @contacts.has(name)
+      and @feed.history == old @feed.history + [Announcement { at: now, name, event: :registered }]
   } else {
     identical(self, old self)
   }
@@ -135,6 +144,7 @@ pub fn Station.register(
 pub fn Station.remove(edit self, name: Name, now: Moment) -> Refusal? {
   claim if (old @climbers).has(name) {
     result is none
+      and @feed.history == old @feed.history + [Announcement { at: now, name, event: :removed }]
   } else {
     result is some(:unknown_name) and identical(self, old self)
   }
@@ -160,6 +170,11 @@ pub fn Station.standings(self) -> List<Standing> {
 
 // ## Time passing
 
+spec fn Station.steps_due(self, name: Name, now: Moment) -> [Announcement] {
+  climber = @climbers.get(name) else return []
+  steps(now, name, climber.stage, climber.as_of(now).stage)
+}
+
 // Takes each step and issues each challenge that has come due.
 pub fn Station.tick(edit self, now: Moment) {
   claim every name: Name { @emergency_at(name) == (old self).emergency_at(name) }
@@ -178,15 +193,29 @@ pub fn Station.tick(edit self, now: Moment) {
   // No other challenge is touched, and nothing else changes but the stage.
 
   claim every name, before in old @climbers {
-    @climbers.get(name) is some(after)
-      and after.is_challenged_on_time(before, now)
-      and after.stage == before.as_of(now).stage
-      and after.record() == before.record()
+    @climbers.get(name) is some(after) and after.is_ticked(before, now)
   }
 
   claim identical(@contacts, old @contacts)
 
+  // Each step is announced once and in order, and nothing else is.
+  claim (old @feed.history).is_prefix_of(@feed.history)
+  claim every name: Name {
+    @feed.news_of(name) == (old @feed).news_of(name) + (old self).steps_due(name, now)
+  }
+
   for name, edit climber in @climbers {
+    invariant every other, before in old @climbers {
+      @climbers.get(other) is some(after)
+        and if _rest.has(other) { after == before } else { after.is_ticked(before, now) }
+    }
+
+    invariant every other: Name {
+      @feed.news_of(other)
+        == (old @feed).news_of(other)
+          + if _rest.has(other) { [] } else { (old self).steps_due(other, now) }
+    }
+
     escalate(edit climber, edit @feed, name, now)
     if climber.needs_challenge(now) { climber.issue_challenge(packet.random_nonce(), now) }
   }
@@ -196,6 +225,13 @@ fn escalate(edit climber: Climber, edit feed: Feed, name: Name, now: Moment) {
   claim climber.is_up_to_date(now)
   claim climber.stage == old climber.stage or now >= climber.deadline(climber.stage)
   claim climber == (old climber).as_of(now)
+  claim feed.history == old feed.history + steps(now, name, old climber.stage, climber.stage)
+  claim feed.capacity == old feed.capacity
+  claim every other: Name {
+    feed.news_of(other)
+      == (old feed).news_of(other)
+        + if other == name { steps(now, name, old climber.stage, climber.stage) } else { [] }
+  }
 
   for stage in climber.escalate(now) { announce(edit feed, now, name, :escalated(stage)) }
 }
@@ -257,6 +293,19 @@ pub fn Station.receive_answer(edit self, call: Packet, sender: net.Peer, now: Mo
   }
 
   claim @changes_only(call.name, since: old self)
+
+  // The steps that had come due are announced first. A recovery follows exactly when the answer
+  // counted and the climber was missing.
+  spec has_recovered =
+    (old self).is_answered_by(call, now) and (old @climbers)[call.name].as_of(now).stage is not :ok
+  claim @feed.history
+    == old @feed.history
+      + (old self).steps_due(call.name, now)
+      + if has_recovered {
+        [Announcement { at: now, name: call.name, event: :recovered }]
+      } else {
+        []
+      }
 
   edit climber = @climbers.get(call.name) else return
 

@@ -20,6 +20,8 @@ pub type Climber {
   pub readonly stage: Stage = :ok,
   pub readonly challenge: Challenge? = none,  // The latest one, until it's answered.
 }
+  // No check starts early, so its challenge outlasts the half interval that there is to answer it.
+  claim if @challenge is some(challenge) { challenge.issued >= @due }
 
 pub fn Climber.new(take secret: Secret, interval: Interval, due: Moment) -> Climber {
   Climber { secret, interval, due }

@@ -284,8 +284,18 @@ pub fn Station.receive_answer(edit self, call: Packet, sender: net.Peer, now: Mo
       and @contacts.get(call.name) == Contact { address: sender }
   }
 
-  // Any other call does only what time would have done without it. It can't end an alarm, raise one
-  // early, use up the challenge or change where challenges are sent.
+  // A climber who answers within half an interval of their check raises no alarm.
+  claim if (old @climbers).get(call.name) is some(before)
+      and before.stage is :ok
+      and now < before.due + before.interval / 2
+      and call.kind is :answer
+      and before.challenge?.nonce == call.nonce
+      and before.has_signed(call) {
+    (old self).is_answered_by(call, now) and @feed.history == old @feed.history
+  }
+
+  // A call that doesn't count does only what time would have done without it. It can't end an
+  // alarm, raise one early, use up the challenge or change where challenges are sent.
   claim if not (old self).is_answered_by(call, now) {
     @climbers.get(call.name) == (old @climbers).get(call.name)?.as_of(now)
       and identical(@contacts, old @contacts)

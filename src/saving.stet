@@ -32,8 +32,18 @@ pub const database = saved_state.Database<Saved>.new()
 
 pub fn load_clock() -> SteadyClock { SteadyClock.start(database.state().clock) }
 
-pub fn load_station() -> Station {
-  Station.restore(database.state().climbers.all().to_list(), steady_clock.now())
+pub fn load_station() -> Station { database.state().to_station(steady_clock.now()) }
+
+fn Saved.to_station(self, now: Moment) -> Station {
+  // The station has the climbers who were saved and no others, and no emergency has been put off.
+  claim every name: Name {
+    match @climbers.row(name) {
+      some(record) => result.emergency_at(name) == record.due + record.interval * 5 / 2
+      none => result.emergency_at(name) is none
+    }
+  }
+
+  Station.restore(@climbers.all().to_list(), now)
 }
 
 fn Saved.apply(edit self, changes: [Change], clock: Reading) {

@@ -65,6 +65,24 @@ pub type Station {
 
 // The steps that have come due are announced, even those that were announced before the restart.
 pub fn Station.restore(records: [(Name, Record)], now: Moment) -> Station {
+  // Everyone who was saved is back, with the secret, interval and deadlines that were saved.
+  claim every (name, _) in records { result.climbers.has(name) }
+  claim every name, climber in result.climbers {
+    any (saved_name, record) in records { saved_name == name and record == climber.record() }
+  }
+
+  // Each is at just the stage that those deadlines give, and has been through the steps up to it.
+  claim every name, climber in result.climbers {
+    climber.is_up_to_date(now)
+      and (climber.stage is :ok or now >= climber.deadline(climber.stage))
+      and result.feed.news_of(name) == steps(now, name, :ok, climber.stage)
+  }
+
+  // No challenge is an old one.
+  claim every _, climber in result.climbers {
+    if now < climber.due { climber.challenge is none } else { climber.challenge?.issued == now }
+  }
+
   var station = Station {}
   for (name, record) in records {
     station.climbers[name] = Climber(record.secret, record.interval, record.due)
@@ -74,7 +92,7 @@ pub fn Station.restore(records: [(Name, Record)], now: Moment) -> Station {
   station
 }
 
-spec fn Station.emergency_at(self, name: Name) -> Moment? {
+pub spec fn Station.emergency_at(self, name: Name) -> Moment? {
   @climbers.get(name)?.deadline(:emergency)
 }
 

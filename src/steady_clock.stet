@@ -16,6 +16,15 @@ pub type SteadyClock { latest: Reading, monotonic: MonotonicTime }
 // Carries on from the last reading that was saved. Only the machine's clock can tell how long the
 // server was down, and if that has gone back, it's taken to be no time.
 pub fn SteadyClock.start(saved: Reading?) -> SteadyClock {
+  // It never starts before the saved reading, and adds all the downtime that the machine's clock
+  // shows.
+  claim last Clock.now returned wall and result.latest.wall == wall
+  claim match saved {
+    some(before) => result.latest.now >= before.now
+      and result.latest.now >= before.now + (result.latest.wall - before.wall)
+    none => result.latest.now == result.latest.wall
+  }
+
   wall = Clock.now()
   now = if saved is some(last) { last.now + max(wall - last.wall, 0s) } else { wall }
   SteadyClock { latest: Reading { now, wall }, monotonic: Clock.monotonic() }
@@ -30,6 +39,9 @@ fn SteadyClock.advance(edit self, wall: Moment, monotonic: MonotonicTime) {
 }
 
 pub fn SteadyClock.read(edit self) -> Reading {
+  claim result == @latest and last Clock.monotonic returned monotonic and @monotonic == monotonic
+  claim result.now >= old @latest.now + (@monotonic - old @monotonic)
+
   // In the other order, a pause between the two calls would be counted twice.
   wall = Clock.now()
   @advance(wall, Clock.monotonic())

@@ -66,6 +66,8 @@ fn run(edit connection: listener.Connection, command: Command) {
 
 // After "unsaved", the change is in effect, but a restart may undo it.
 fn reply_to_change(name: Name, refusal: Refusal?) -> Text {
+  claim if result == "ok\n" { refusal is none and Base.is_saved(name) returned true }
+
   if refusal is some(reason) { return "error {reason.name}\n" }
   if saving.wait_until_saved(name) { "ok\n" } else { "unsaved\n" }
 }

@@ -47,6 +47,17 @@ fn Saved.to_station(self, now: Moment) -> Station {
 }
 
 fn Saved.apply(edit self, changes: [Change], clock: Reading) {
+  claim @clock == clock
+
+  // Each climber who changed is saved as a change says, and everyone else is left alone.
+  claim every name: Name {
+    if changes.any(change => change.name == name) {
+      any change in changes { change.name == name and change.record == @climbers.row(name) }
+    } else {
+      @climbers.row(name) == (old @climbers).row(name)
+    }
+  }
+
   @clock = clock
   for change in changes {
     if change.record is some(record) {
@@ -59,6 +70,11 @@ fn Saved.apply(edit self, changes: [Change], clock: Reading) {
 
 // A save that fails may still have happened, but repeating it does no harm.
 fn save_changes() {
+  // Only changes that the store has confirmed are marked as saved.
+  claim before Base.mark_saved(marked) {
+    saved_state.Database.change returned _ and Saved.apply(changes: marked) called
+  }
+
   changes = Base.unsaved_changes()
   clock = Time.read()
 
@@ -94,5 +110,7 @@ pub fn keep_saving() {
 
 // Returns false if the climber's latest change isn't on disk in time.
 pub fn wait_until_saved(name: Name) -> Bool {
+  claim if result { Base.is_saved(name) returned true }
+
   station.saved.wait_until(max_wait_for_save, () => Base.is_saved(name))
 }

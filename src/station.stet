@@ -58,6 +58,14 @@ pub type Station {
     @feed.history == old @feed.history
   }
 
+  // Whoever is added, changed or removed is unsaved from then until `mark_saved`.
+  claim every method except [mark_saved] {
+    every name: Name {
+      @unsaved.has(name)
+        or (not (old @unsaved).has(name) and @record_of(name) == (old self).record_of(name))
+    }
+  }
+
   // Nothing but a removal or an answer can forget a climber or move their deadlines.
   claim every method except [remove, receive_answer] {
     every name, climber in old @climbers { @record_of(name) == climber.record() }
@@ -436,11 +444,22 @@ pub fn Station.has_unsaved_changes(self) -> Bool { not @unsaved.is_empty() }
 pub fn Station.is_saved(self, name: Name) -> Bool { not @unsaved.has(name) }
 
 pub fn Station.unsaved_changes(self) -> List<Change> {
+  claim every name in @unsaved {
+    any change in result { change.name == name }
+  }
+
+  claim every change in result { change.record == @record_of(change.name) }
+
   @unsaved.map(name => Change { name, record: @record_of(name) })
 }
 
 // A climber who changed again during the save stays unsaved.
 pub fn Station.mark_saved(edit self, changes: [Change]) {
+  claim every name: Name {
+    @is_saved(name)
+      == ((old self).is_saved(name) or changes.has(Change { name, record: @record_of(name) }))
+  }
+
   for change in changes {
     if @record_of(change.name) == change.record { @unsaved.swap_remove(change.name) }
   }

@@ -4,7 +4,7 @@
 - **How long does each step take?** The spec names the steps but gives no times. Here a reply is missed half an interval after its check fell due. One missed reply is overdue, two in a row a warning, and three an emergency.
 - **Does a correct answer end an emergency?** Here it does, and the coordinator is told that the climber has recovered. Whether to call off a rescue is theirs to decide.
 - **Must the climber do anything for the device to answer?** The server can't tell. A device that answers by itself shows only that the device works, so a real one should wait for a button.
-- **What if the machine's clock is set back while the server is down?** Nothing can then tell how long it was down. It carries on from its last save, normally at most ten seconds before it stopped, so deadlines slip by that much and the downtime. That's the one exception to rule 6.
+- **What if the machine's clock is set back while the server is down?** Nothing can then tell how long it was down. It carries on from its last save, normally at most ten seconds before it stopped, so deadlines slip by that much and the downtime. The same goes if it's set back while the disk is failing, or in the instant before a crash, since the new time can't then be saved. That's the one exception to rule 6.
 
 ## Rules that must always hold
 1. Only my device's correct answer to my current challenge counts as a sign of life, and it counts once.

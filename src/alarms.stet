@@ -1,13 +1,21 @@
 // The tasks that start checks, raise alarms and log them.
 import tasks
 import ./station { Base }
-import ./steady_clock
+import ./steady_clock { Time }
 
 const tick = 100ms
 
 // This waits for nothing but its timer, so neither the network nor a coordinator can hold it up.
 pub fn keep_ticking() {
-  while tasks.sleep(tick) is :woke { Base.tick(steady_clock.now()) }
+  var previous = Time.read()
+  while tasks.sleep(tick) is :woke {
+    clock = Time.read()
+    Base.tick(clock.now)
+
+    // The clock has to be saved.
+    if clock.is_set_back_since(previous) { station.changed.wake_all() }
+    previous = clock
+  }
 }
 
 // The log keeps a record even when no coordinator is watching.

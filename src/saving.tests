@@ -1,4 +1,6 @@
-import server/scenarios { checkpoint, kill, power_loss, send_sigterm, set_disk_fault, start, wait }
+import server/scenarios {
+  checkpoint, kill, move_clock, power_loss, send_sigterm, set_disk_fault, start, wait,
+}
 import ./scenes {
   ask, call, check_in, events_in, log_in, news, prepare_answer, register, secret, send, stage_of,
   watch, with_server,
@@ -108,6 +110,10 @@ test "whatever fails, a confirmed registration is kept, and no deadline is put o
 
     power_loss()
     start([])
+
+    // Times are shown as the machine's clock reads, and a fault may have set that back. Once it has
+    // caught up, they're shown as they were saved.
+    move_clock(24h)
     lines = ask("status").lines().map(line => Text(line))
     expect lines[0].starts_with("climber ann ") and lines[0].ends_with(" 60 2027-03-01T09:02:30Z")
     expect reply != "ok\n" or lines[1].starts_with("climber bo ")

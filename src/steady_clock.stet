@@ -11,6 +11,13 @@ pub data Reading { now: Moment, wall: Moment }
 // Converts a time on this clock to the machine's, which is the one that people are shown.
 pub fn Reading.to_wall(self, moment: Moment) -> Moment { moment - (@now - @wall) }
 
+// The two clocks aren't read at quite the same instant, so a smaller step doesn't count.
+const min_set_back = 100ms
+
+pub fn Reading.is_set_back_since(self, earlier: Reading) -> Bool {
+  (@now - @wall) - (earlier.now - earlier.wall) >= min_set_back
+}
+
 pub type SteadyClock { latest: Reading, monotonic: MonotonicTime }
 
 // Carries on from the last reading that was saved. Only the machine's clock can tell how long the

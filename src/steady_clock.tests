@@ -41,9 +41,10 @@ test "after the clock was set back, the time that the server is down still count
   with_server(() => {
     register("ann")
     move_clock(-1h)
-    wait(11s)
+    uptime = each(11s, 500ms)  // The second is too soon for the regular save.
+    wait(uptime)
     kill()
-    wait(140s)
+    wait(151s - uptime)
     start([])
     expect stage_of("ann") == "emergency"
   })
@@ -58,6 +59,20 @@ test "if the clock is set back while the server is down, it carries on from wher
     start([])
     expect stage_of("ann") == "warning"
     wait(15s)
+    expect stage_of("ann") == "emergency"
+  })
+}
+
+test "after a start with the clock set back, the next time that the server is down counts" {
+  with_server(() => {
+    register("ann")
+    kill()
+    move_clock(-24h)
+    start([])
+    wait(500ms)
+    kill()
+    wait(150s)
+    start([])
     expect stage_of("ann") == "emergency"
   })
 }

@@ -22,6 +22,7 @@ pub type Climber {
 }
   // No check starts early, so its challenge outlasts the half interval that there is to answer it.
   claim if @challenge is some(challenge) { challenge.issued >= @due }
+  claim every method except [issue_challenge] { @challenge is none or @challenge == old @challenge }
 
 pub fn Climber.new(take secret: Secret, interval: Interval, due: Moment) -> Climber {
   Climber { secret, interval, due }
@@ -120,6 +121,7 @@ pub fn Climber.needs_challenge(self, now: Moment) -> Bool {
 // The nonce has to be unpredictable, and never used before.
 pub fn Climber.issue_challenge(edit self, take nonce: Nonce, now: Moment) {
   proved require @needs_challenge(now)
+  claim @challenge?.nonce == nonce
 
   @challenge = Challenge { nonce, issued: now }
 }

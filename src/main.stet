@@ -11,11 +11,15 @@ import server/config
 import server/listener
 import server/saved_state
 import ./alarms
+import ./climber { Climber }
 import ./coordinator
 import ./devices
 import ./saving { database }
-import ./station { Base }
+import ./station { Base, Station }
 import ./steady_clock { Time }
+
+// Only the station's methods issue challenges, and they claim that the nonces are random.
+claim never uses Climber.issue_challenge except [Station.register, Station.tick]
 
 data Options is cli.Cli {
   devices: net.Address,      // where devices call, over UDP

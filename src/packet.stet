@@ -27,7 +27,11 @@ pub table Kind | letter: u8 {
 pub type Nonce = List<u8> where it.size == nonce_size
 pub data Packet { kind: Kind, nonce: Nonce, name: Name, code: List<u8> }
 
-pub fn random_nonce() -> Nonce { Random.bytes(nonce_size) }
+pub fn random_nonce() -> Nonce {
+  claim any Random.bytes(size) returned bytes { size == 16 and result == bytes }
+
+  Random.bytes(nonce_size)
+}
 
 fn signed_part(kind: Kind, nonce: Nonce, name: Name) -> List<u8> {
   concat([magic, [kind.letter], nonce, name])

@@ -58,6 +58,15 @@ pub type Station {
     @feed.history == old @feed.history
   }
 
+  // Each challenge's nonce is random bytes that were drawn just for it.
+  claim every method {
+    before Climber.issue_challenge(_, nonce, _) {
+      last packet.random_nonce returned drawn
+        and nonce == drawn
+        and packet.random_nonce.calls.size == Climber.issue_challenge.calls.size + 1
+    }
+  }
+
   // Whoever is added, changed or removed is unsaved from then until `mark_saved`.
   claim every method except [mark_saved] {
     every name: Name {

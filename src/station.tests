@@ -1,0 +1,23 @@
+import ./packet { Nonce }
+
+const secret: Secret = List.filled(16, u8(7))
+const start = Moment.from_seconds(1_800_000_000)
+
+fn Station.nonce_for(self, name: Name, now: Moment) -> Nonce? {
+  @reply_to_hello(packet.signed(:hello, List.filled(16, u8(0)), name, secret), now)?.nonce
+}
+
+// A nonce made from the time, the name or the secret would be the same in both stations.
+test "two stations with the same climbers and times issue different challenges" {
+  var nonces = Set<Nonce>()
+  for _ in 0..2 {
+    var station = Station.restore([("ann", Record { secret, interval: 1m, due: start })], start)
+    expect station.register("bo", secret, 1m, start) is none
+    for now in [start, start + 1m] {
+      station.tick(now)
+      for name in ["ann", "bo"] {
+        expect station.nonce_for(name, now) is some(nonce) and nonces.add(nonce)
+      }
+    }
+  }
+}

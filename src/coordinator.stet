@@ -21,6 +21,10 @@ pub const options: listener.Options = listener.Options {
 }
 
 pub fn handle_connection(edit connection: listener.Connection, tokens: config.Tokens) {
+  // Nothing is read from the station or changed in it until this connection has logged in.
+  claim never uses Base except [run]
+  claim before run(_, _) { check_login(tokens: tokens) returned true }
+
   if not check_login(edit connection, tokens) { return }
 
   loop {
@@ -36,6 +40,10 @@ pub fn handle_connection(edit connection: listener.Connection, tokens: config.To
 }
 
 fn check_login(edit connection: listener.Connection, tokens: config.Tokens) -> Bool {
+  claim if succeeds and result {
+    auth_throttle.verify_token_text(tokens: tokens) returned :valid(_)
+  }
+
   connection.mark_idle()
   token = commands.parse_login(connection.read_line(max_line_size)) else {
     connection.send("error login_first\n")

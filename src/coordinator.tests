@@ -39,9 +39,10 @@ test "nothing runs without a login" {
   with_server(() => {
     register("ann")
     (first_line, reason) = each(("status", "login_first"), ("login {secret}", "bad_token"))
-    reply = write_bytes("stranger", "{first_line}\nremove ann\n", 10s)
+    command = each("remove ann", "register bo 60 {secret}", "status", "history", "watch")
+    reply = write_bytes("stranger", "{first_line}\n{command}\n", 10s)
     expect reply.bytes() == "error {reason}\n" and reply.is_closed()
-    expect ask("status").starts_with("climber ann ")
+    expect ask("status") == "climber ann ok 60 2027-03-01T09:02:30Z\nok\n"
   })
 }
 

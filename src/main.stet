@@ -21,6 +21,11 @@ import ./steady_clock { Time }
 // Only the station's methods issue challenges, and they claim that the nonces are random.
 claim never uses Climber.issue_challenge except [Station.register, Station.tick]
 
+// Only a coordinator's connection registers, removes or lists climbers.
+claim never uses Base.register except [coordinator.handle_connection]
+claim never uses Base.remove except [coordinator.handle_connection]
+claim never uses Base.standings except [coordinator.handle_connection]
+
 data Options is cli.Cli {
   devices: net.Address,      // where devices call, over UDP
   coordinator: net.Address,  // where coordinators connect, over TCP

@@ -1,6 +1,7 @@
 // One climber, and the rules for checking on them. Nothing here reads a clock or the network.
 must not panic
 
+import sha256
 import ./packet { Nonce, Packet }
 import ./terms { Interval, Name, Secret }
 
@@ -29,11 +30,18 @@ pub fn Climber.new(take secret: Secret, interval: Interval, due: Moment) -> Clim
 }
 
 pub fn Climber.has_terms(self, secret: Secret, interval: Interval) -> Bool {
-  @secret == secret and @interval == interval
+  claim result == (@secret == secret and @interval == interval)
+
+  // With `==`, the time that a refusal takes could show how much of a guess was right.
+  sha256.constant_time_eq(@secret, secret) and @interval == interval
 }
 
 pub spec fn Climber.has_terms_of(self, other: Climber) -> Bool {
   @secret == other.secret and @interval == other.interval
+}
+
+pub spec fn Climber.differs_only_in_secret(self, other: Climber) -> Bool {
+  other == Climber { ..self, secret: other.secret }
 }
 
 // What's saved of a climber. The stage follows from `due`. The challenge is left out, so that no

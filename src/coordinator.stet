@@ -3,6 +3,7 @@ import net
 import server/auth_throttle
 import server/config
 import server/listener
+import server/saved_state
 import ./commands { Command }
 import ./feed { Batch }
 import ./saving
@@ -61,6 +62,18 @@ fn check_login(edit connection: listener.Connection, tokens: config.Tokens) -> B
 }
 
 fn run(edit connection: listener.Connection, command: Command) {
+  // A reply is made from these alone, and `station.secrets_are_hidden` says what they can show.
+  claim never uses Base except [
+    Base.register,
+    Base.remove,
+    Base.standings,
+    Base.next_announcement,
+    Base.announcements_from,
+    Base.is_saved,
+  ]
+  claim never uses saved_state.Store
+  claim never uses files
+
   match command {
     :register(name, interval, secret) => connection.send(
       reply_to_change(name, Base.register(name, secret, interval, steady_clock.now()))

@@ -1,6 +1,8 @@
+import codec
 import tasks
 import server/scenarios { checkpoint, send_sigterm, write_bytes }
 import ./scenes { ask, log_in, register, secret, send, with_server }
+import ./terms { Secret }
 
 with scenarios
 
@@ -65,5 +67,33 @@ test "a shutdown doesn't wait for a coordinator who's idle or watching" {
     since = checkpoint()
     send_sigterm()
     expect since.exit_codes() == [0] and checkpoint().at - since.at < 1000
+  })
+}
+
+test "no reply or log line depends on a secret, or on how close a guess is" (key: Secret, at: u8) {
+  var near_miss = copy key
+  near_miss[Int(at) % key.size] ^= 1
+  (right, wrong) = (codec.hex(key), codec.hex(near_miss))
+  standings = "climber ann ok 60 2027-03-01T09:02:30Z\nok\n"
+
+  with_server(() => {
+    since = checkpoint()
+    log_in("desk")
+    for (command, reply) in [
+      ("register ann 60 {right}", "ok\n"),
+      ("register ann 60 {right}", "ok\n"),
+      ("register ann 60 {wrong}", "error name_taken\n"),
+      ("register ann 61 {right}", "error name_taken\n"),
+      ("register ann 60 {right}0", "error bad_secret\n"),
+      ("status", standings),
+      ("history", "event ann registered 2027-03-01T09:00:00Z\nok\n"),
+      ("watch", standings),
+    ] {
+      expect send("desk", "{command}\n") == reply
+    }
+
+    expect ask("remove ann") == "ok\n"
+    logged = since.log_lines().filter(line => not line.starts_with("journal: state wasn't in data"))
+    expect logged == ["climber ann: registered", "climber ann: removed"]
   })
 }

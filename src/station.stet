@@ -195,6 +195,15 @@ pub fn Station.remove(edit self, name: Name, now: Moment) -> Refusal? {
 }
 
 pub fn Station.standings(self) -> List<Standing> {
+  // Everyone is listed once, as they stand.
+  claim result.map(standing => standing.name) == @climbers.keys()
+  claim every standing in result {
+    @climbers.get(standing.name) is some(climber)
+      and standing.stage == climber.stage
+      and standing.interval == climber.interval
+      and standing.emergency_at == climber.deadline(:emergency)
+  }
+
   @climbers.map((name, climber) => Standing {
     name,
     stage: climber.stage,
@@ -474,6 +483,27 @@ pub fn Station.mark_saved(edit self, changes: [Change]) {
   }
 
   saved.wake_all()
+}
+
+// ## Secrets
+
+// If everyone had other secrets, all that a coordinator can read would be the same. The claims on
+// the methods that change the station say that a secret decides just two things: whether a call is
+// signed, and whether a repeated registration has the very same one.
+pub proof fn secrets_are_hidden(station: Station, other: Station, number: Int, name: Name) {
+  require identical(other.feed, station.feed) and identical(other.unsaved, station.unsaved)
+  require other.climbers.keys() == station.climbers.keys()
+  require every each, climber in station.climbers {
+    other.climbers.get(each) is some(twin) and climber.differs_only_in_secret(twin)
+  }
+
+  claim other.standings() == station.standings()
+  claim other.next_announcement() == station.next_announcement()
+  claim if 0 <= number <= station.feed.next {
+    other.announcements_from(number) == station.announcements_from(number)
+  }
+
+  claim other.is_saved(name) == station.is_saved(name)
 }
 
 // ## Shutting down

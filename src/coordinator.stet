@@ -7,7 +7,7 @@ import server/saved_state
 import ./commands { Command }
 import ./feed { Batch }
 import ./saving
-import ./station { Base, Refusal }
+import ./station { Base, Refusal, Standings }
 import ./steady_clock { Time }
 import ./terms { Name }
 
@@ -79,7 +79,7 @@ fn run(edit connection: listener.Connection, command: Command) {
       reply_to_change(name, Base.register(name, secret, interval, steady_clock.now()))
     )
     :remove(name) => connection.send(reply_to_change(name, Base.remove(name, steady_clock.now())))
-    :status => send_standings(edit connection)
+    :status => send_standings(edit connection, Base.standings())
     :history => send_history(edit connection)
     :watch => watch(edit connection)
   }
@@ -93,9 +93,9 @@ fn reply_to_change(name: Name, refusal: Refusal?) -> Text {
   if saving.wait_until_saved(name) { "ok\n" } else { "unsaved\n" }
 }
 
-fn send_standings(edit connection: listener.Connection) {
+fn send_standings(edit connection: listener.Connection, standings: Standings) {
   clock = Time.read()
-  for standing in Base.standings().sorted_by(standing => standing.name) {
+  for standing in standings.climbers.sorted_by(standing => standing.name) {
     connection.send(commands.standing_line(standing, clock))
   }
 
@@ -122,12 +122,26 @@ fn send_history(edit connection: listener.Connection) {
   connection.send("ok\n")
 }
 
+// Sends where everyone stands, and returns the number of the announcement that follows.
+fn start_watching(edit connection: listener.Connection) -> Int {
+  standings = Base.standings()
+  send_standings(edit connection, standings)
+  standings.next
+}
+
 // Sends where everyone stands, and then each announcement, until the connection ends.
 fn watch(edit connection: listener.Connection) {
-  // Only this core announces, and nothing waits between this line and reading the standings. So no
-  // step falls between them.
-  var next = Base.next_announcement()
-  send_standings(edit connection)
+  // Each read carries on from the batch or the standings that were just sent, so nothing is skipped
+  // or repeated.
+  claim before Base.announcements_from(number) {
+    if last Base.announcements_from returned batch and batch.lost <= 0 {
+      last send_batch(batch: batch) returned _ and number == batch.next
+    } else {
+      last send_standings(_, standings) returned _ and number == standings.next
+    }
+  }
+
+  var next = start_watching(edit connection)
 
   loop {
     connection.mark_idle()
@@ -145,8 +159,7 @@ fn watch(edit connection: listener.Connection) {
     if batch.lost > 0 {
       // The lost ones may include an emergency, so start again from where everyone stands.
       connection.send("lost {batch.lost}\n")
-      next = Base.next_announcement()
-      send_standings(edit connection)
+      next = start_watching(edit connection)
     } else {
       send_batch(edit connection, batch)
       next = batch.next

@@ -127,6 +127,9 @@ pub type Refusal = name_taken | full | unknown_name
 // What a coordinator is shown of a climber.
 pub data Standing { name: Name, stage: Stage, interval: Interval, emergency_at: Moment }
 
+// Where everyone stands, and the number of the first announcement that isn't reflected in that.
+pub data Standings { climbers: List<Standing>, next: Int }
+
 // The first check is due at once. Repeating a registration changes nothing, so a coordinator who
 // got no reply can send it again.
 pub fn Station.register(
@@ -194,22 +197,26 @@ pub fn Station.remove(edit self, name: Name, now: Moment) -> Refusal? {
   none
 }
 
-pub fn Station.standings(self) -> List<Standing> {
+pub fn Station.standings(self) -> Standings {
   // Everyone is listed once, as they stand.
-  claim result.map(standing => standing.name) == @climbers.keys()
-  claim every standing in result {
+  claim result.climbers.map(standing => standing.name) == @climbers.keys()
+  claim every standing in result.climbers {
     @climbers.get(standing.name) is some(climber)
       and standing.stage == climber.stage
       and standing.interval == climber.interval
       and standing.emergency_at == climber.deadline(:emergency)
   }
 
-  @climbers.map((name, climber) => Standing {
+  claim result.next == @feed.history.size
+
+  climbers = @climbers.map((name, climber) => Standing {
     name,
     stage: climber.stage,
     interval: climber.interval,
     emergency_at: climber.deadline(:emergency),
   })
+
+  Standings { climbers, next: @feed.next }
 }
 
 // ## Time passing

@@ -20,6 +20,11 @@ pub fn keep_ticking() {
 
 // The log keeps a record even when no coordinator is watching.
 pub fn keep_logging() {
+  // It reads from the first announcement on, and skips no batch.
+  claim before Base.announcements_from(number) {
+    if last Base.announcements_from returned batch { number == batch.next } else { number == 0 }
+  }
+
   var next = 0
   while station.announced.wait_until(() => Base.next_announcement() > next or Base.has_stopped()) {
     if Base.has_stopped() and Base.next_announcement() == next { return }

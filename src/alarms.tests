@@ -1,4 +1,4 @@
-import server/scenarios { checkpoint, close, wait }
+import server/scenarios { checkpoint, close, move_clock, wait }
 import ./scenes { ask, events_in, news, register, send, stage_of, watch, with_server }
 
 with scenarios
@@ -66,5 +66,24 @@ test "a watcher hears from the server when there's no news, and can't run comman
     expect send("desk", "status\n") == ""
     wait(6m)
     expect send("desk", "") == "alive\n".repeat(24)
+  })
+}
+
+test "steps that come due together are each sent and logged, and the history keeps their times" {
+  with_server(() => {
+    register("ann")
+    _ = watch("desk")
+    since = checkpoint()
+    move_clock(1h)
+    wait(1m)
+
+    steps = ["overdue", "warning", "emergency"]
+    expect news("desk") == steps.map(step => "ann {step}")
+    expect since.log_lines().filter(line => line.starts_with("climber "))
+      == steps.map(step => "climber ann: {step}")
+    expect ask("history")
+      == "event ann registered 2027-03-01T09:00:00Z\n"
+        + steps.map(step => "event ann {step} 2027-03-01T10:00:00Z\n").join("")
+        + "ok\n"
   })
 }

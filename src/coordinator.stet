@@ -110,6 +110,14 @@ fn send_batch(edit connection: listener.Connection, batch: Batch) {
 }
 
 fn send_history(edit connection: listener.Connection) {
+  claim before Base.announcements_from(number) {
+    if last Base.announcements_from returned batch {
+      last send_batch(batch: batch) returned _ and number == batch.next
+    } else {
+      number == 0
+    }
+  }
+
   end = Base.next_announcement()
   var next = 0
   while next < end {

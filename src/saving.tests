@@ -77,6 +77,17 @@ test "a failing disk stops neither check-ins nor alarms, and saving resumes" {
   })
 }
 
+test "a shutdown makes one last try at saving" {
+  with_server(() => {
+    set_disk_fault(:full)
+    expect ask("register ann 60 {secret}") == "unsaved\n"
+    set_disk_fault(:ok)
+    send_sigterm()
+    start([])
+    expect ask("status") == "climber ann ok 60 2027-03-01T09:02:30Z\nok\n"
+  })
+}
+
 test "a server that starts on a full disk still raises alarms" {
   with_server(() => {
     register("ann")

@@ -242,12 +242,11 @@ pub fn Station.tick(edit self, now: Moment) {
   }
 
   // No other challenge is touched, and nothing else changes but the stage.
-
   claim every name, before in old @climbers {
     @climbers.get(name) is some(after) and after.is_ticked(before, now)
   }
 
-  claim identical(@contacts, old @contacts)
+  claim @climbers.size == old @climbers.size and identical(@contacts, old @contacts)
 
   // Each step is announced once and in order, and nothing else is.
   claim (old @feed.history).is_prefix_of(@feed.history)

@@ -41,8 +41,8 @@ pub fn handle_connection(edit connection: listener.Connection, tokens: config.To
 }
 
 fn check_login(edit connection: listener.Connection, tokens: config.Tokens) -> Bool {
-  claim if succeeds and result {
-    auth_throttle.verify_token_text(tokens: tokens) returned :valid(_)
+  claim if succeeds {
+    result == (auth_throttle.verify_token_text(tokens: tokens) returned :valid(_))
   }
 
   connection.mark_idle()

@@ -23,4 +23,5 @@
 - An emergency is announced once. The checks go on until the climber answers or is removed.
 - The timer ticks ten times a second, so each check may start up to a tenth of a second after it's due.
 - To change a climber's secret or interval, remove them and register them again, which starts their deadlines afresh.
+- Repeating a registration tells a coordinator whether they gave the very same secret, and nothing more about it.
 - A coordinator who isn't watching is disconnected after five minutes of silence.

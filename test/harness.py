@@ -90,9 +90,9 @@ def expect_steps(watcher, name, due, interval):
 
 
 @contextlib.contextmanager
-def stalled(process, calls):
-    """Makes these system calls hang on the server's data files and log, or skips the script."""
-    paths = [f"-P{os.path.abspath(path)}" for path in glob.glob("data/*") + ["log"]]
+def stalled(process, calls, files=("data/*", "log")):
+    """Makes these system calls hang on the server's files, or skips the script."""
+    paths = [f"-P{os.path.abspath(path)}" for pattern in files for path in glob.glob(pattern)]
     command = ["strace", "-fqq", "-otrace", *paths, f"-einject={calls}:delay_enter=600s"]
     tracer = shutil.which("strace") and subprocess.Popen([*command, f"-p{process.pid}"])
     time.sleep(1)

@@ -9,7 +9,11 @@ import system
 import tasks
 import server/config
 import server/listener
+import server/rate
 import server/saved_state
+import server/server_cores
+import server/session
+import server/store
 import ./alarms
 import ./climber { Climber }
 import ./coordinator
@@ -39,7 +43,11 @@ fn monitor(socket: net.Socket) {
   )
 }
 
-fn serve(options: Options, tokens: config.Tokens) {
+// This core raises the alarms and sends them. Its list must never have `files` or `Log`, which can
+// wait for a disk.
+fn serve(options: Options, tokens: config.Tokens)
+    uses Base, Time, Clock, Console, Signal, listener.serve, network, rate.Rates,
+      server_cores.ServerCores, tasks, tasks.Exit.quit {
   socket = net.listen_udp(options.devices.host, options.devices.port)
   has_listened = listener.serve(
     options.coordinator.host,
@@ -54,11 +62,18 @@ fn serve(options: Options, tokens: config.Tokens) {
   Base.stop()
 }
 
+// This list mustn't have `Log` either, since the log may be on another disk.
+fn keep_store()
+    uses Base, Time, Clock, Random, files, saved_state.Store, session.Activity, settings,
+      store.DiskReads, tasks {
+  database.upkeep().run(saving.keep_saving)
+}
+
 // A call to a stalled disk blocks its whole core, so the store and the log each have their own.
 fn run(options: Options, tokens: config.Tokens) {
   cores.each(3, core => match core {
     0 => serve(options, tokens)
-    1 => database.upkeep().run(saving.keep_saving)
+    1 => keep_store()
     else => alarms.keep_logging()
   })
 }

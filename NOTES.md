@@ -20,6 +20,7 @@
 - A restart announces again the steps of everyone who's missing, and replaces every challenge. It may lose the latest check-ins, which only makes deadlines earlier.
 - If the machine's clock jumps forward, that counts as time that has passed. It can raise a false alarm, which the next answer ends.
 - A flood that fills the link can crowd out real answers. That raises alarms, and never hides one.
+- A log that hangs stops no alarm, though it may lose lines. It stops saves as soon as the store has something to log, and changes are then `unsaved`.
 - An emergency is announced once. The checks go on until the climber answers or is removed.
 - The timer ticks ten times a second, so each check may start up to a tenth of a second after it's due.
 - To change a climber's secret or interval, remove them and register them again, which starts their deadlines afresh.

@@ -108,5 +108,6 @@ That a reader asks only for announcements that exist. A bug there would end the 
 | station.stet, feed.stet | The shared state, and the announcements |
 | packet.stet, devices.stet | The datagrams, and the tasks that send and receive them |
 | terms.stet, commands.stet, coordinator.stet | The coordinators' protocol |
-| alarms.stet, steady_clock.stet | The timer, the log and the clock |
+| alarms.stet, steady_clock.stet | The timer, the announcements' log and the clock |
+| log_queue.stet | The other lines that the alarms' core logs, on their way to a core that may wait |
 | saving.stet | The store, which follows the state in memory |

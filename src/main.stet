@@ -12,12 +12,11 @@ import server/listener
 import server/rate
 import server/saved_state
 import server/server_cores
-import server/session
-import server/store
 import ./alarms
 import ./climber { Climber }
 import ./coordinator
 import ./devices
+import ./log_queue { Backlog, Lines, QueuedLog }
 import ./saving { database }
 import ./station { Base, Station }
 import ./steady_clock { Time }
@@ -35,6 +34,13 @@ data Options is cli.Cli {
   coordinator: net.Address,  // where coordinators connect, over TCP
 }
 
+// The listener logs the reason.
+type CantListen {}
+
+CantListen is Shown {
+  fn text(self) -> LogLine { "can't listen for coordinators" }
+}
+
 fn monitor(socket: net.Socket) {
   _ = tasks.all(
     alarms.keep_ticking,
@@ -46,35 +52,31 @@ fn monitor(socket: net.Socket) {
 // This core raises the alarms and sends them. Its list must never have `files` or `Log`, which can
 // wait for a disk.
 fn serve(options: Options, tokens: config.Tokens)
-    uses Base, Time, Clock, Console, Signal, listener.serve, network, rate.Rates,
-      server_cores.ServerCores, tasks, tasks.Exit.quit {
+    uses Backlog, Base, Time, Clock, Console, Log.implement, Signal, listener.serve, network,
+      rate.Rates, server_cores.ServerCores, tasks {
   socket = net.listen_udp(options.devices.host, options.devices.port)
-  has_listened = listener.serve(
-    options.coordinator.host,
-    options.coordinator.port,
-    coordinator.options,
-    port => Console.line("listening on {options.coordinator.line_with_port(port)}"),
-    connection => coordinator.handle_connection(edit connection, tokens),
-    coordinator.send_goodbye,
-    background: () => monitor(socket),
-  )
-  if not has_listened { tasks.quit(1) }
-  Base.stop()
-}
+  with Log = QueuedLog {} {
+    has_listened = listener.serve(
+      options.coordinator.host,
+      options.coordinator.port,
+      coordinator.options,
+      port => Console.line("listening on {options.coordinator.line_with_port(port)}"),
+      connection => coordinator.handle_connection(edit connection, tokens),
+      coordinator.send_goodbye,
+      background: () => monitor(socket),
+    )
+    if not has_listened { fail CantListen {} }
+  }
 
-// This list mustn't have `Log` either, since the log may be on another disk.
-fn keep_store()
-    uses Base, Time, Clock, Random, files, saved_state.Store, session.Activity, settings,
-      store.DiskReads, tasks {
-  database.upkeep().run(saving.keep_saving)
+  Base.stop()
 }
 
 // A call to a stalled disk blocks its whole core, so the store and the log each have their own.
 fn run(options: Options, tokens: config.Tokens) {
   cores.each(3, core => match core {
     0 => serve(options, tokens)
-    1 => keep_store()
-    else => alarms.keep_logging()
+    1 => database.upkeep().run(saving.keep_saving)
+    else => tasks.cancel_when(alarms.keep_logging, log_queue.keep_writing)
   })
 }
 
@@ -87,7 +89,7 @@ fn main() {
   _serving = serving.begin()
   with saved_state.Store = database.open() {
     with Time = saving.load_clock() {
-      with Base = saving.load_station() { run(options, tokens) }
+      with Base = saving.load_station(), Backlog = Lines {} { run(options, tokens) }
     }
   }
 }

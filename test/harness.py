@@ -15,15 +15,19 @@ TOKEN = os.urandom(16).hex()
 SECRET = os.urandom(64)
 
 
-@contextlib.contextmanager
-def server(log=subprocess.DEVNULL):
+def start(log):
     address = f"127.0.0.1:{PORT}"
-    process = subprocess.Popen(
+    return subprocess.Popen(
         [os.environ["PROGRAM"], "--devices", address, "--coordinator", address],
         env={**os.environ, "TOKENS": f"base:{TOKEN}", "DATA": "data"},
         stdout=subprocess.PIPE,
         stderr=log,
     )
+
+
+@contextlib.contextmanager
+def server(log=subprocess.DEVNULL):
+    process = start(log)
     try:
         assert process.stdout.readline().startswith(b"listening"), "the server didn't start"
         yield process

@@ -1,6 +1,5 @@
 #!/usr/bin/env -S python3 -B
-"""Alarms and saves go on while the log hangs, though the listener and the store both write to it:
-one about a stranger, and the other about its new folder."""
+"""Alarms and saves go on while the log hangs, and a stranger makes the listener write to it."""
 import socket
 import time
 
@@ -10,6 +9,7 @@ INTERVAL = 4
 
 with open("log", "w") as log, server(log) as process:
     desk, watcher = Coordinator(), Coordinator()
+    assert desk.register("bo", 3600) == "ok"  # A new store's first save waits for a line of its own.
     watcher.ask("watch")
     with stalled(process, "write,writev", ["log"]):
         due = time.monotonic()
@@ -24,5 +24,5 @@ with open("log", "w") as log, server(log) as process:
 
 with open("log") as log:
     logged = log.read()
-for words in ["started with HTTP", "a new empty one", "climber ann: emergency"]:
+for words in ["started with HTTP", "climber ann: emergency"]:
     assert words in logged, logged

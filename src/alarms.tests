@@ -69,6 +69,19 @@ test "a watcher hears from the server when there's no news, and can't run comman
   })
 }
 
+test "a watcher who sends keep-alives of their own still hears from the server" {
+  with_server(() => {
+    _ = watch("desk")
+    var heard = ""
+    for _ in 0..5 {
+      wait(10s)
+      heard += scenarios.write_bytes("desk", "\n", 100ms).bytes().utf8_lossy()
+    }
+
+    expect heard == "alive\n".repeat(3)
+  })
+}
+
 test "steps that come due together are each sent and logged, and the history keeps their times" {
   with_server(() => {
     register("ann")

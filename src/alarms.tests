@@ -1,5 +1,7 @@
 import server/scenarios { checkpoint, close, move_clock, wait }
-import ./scenes { ask, events_in, news, register, send, stage_of, watch, with_server }
+import ./scenes {
+  ask, events_in, exchange, news, register, secret, send, stage_of, watch, with_server,
+}
 
 with scenarios
 
@@ -75,10 +77,45 @@ test "a watcher who sends keep-alives of their own still hears from the server" 
     var heard = ""
     for _ in 0..5 {
       wait(10s)
-      heard += scenarios.write_bytes("desk", "\n", 100ms).bytes().utf8_lossy()
+      heard += exchange("desk", "\n")
     }
 
     expect heard == "alive\n".repeat(3)
+  })
+}
+
+type Turn = listen | send_line | send_part_of_line | news
+type Turns = List<Turn> where it.size <= 14
+
+// Turns start 7 seconds apart, so in so few of them no heartbeat is due just as one starts.
+test "whatever a watcher sends, they get `alive` after each 15 seconds of silence" (turns: Turns) {
+  with_server(() => {
+    _ = watch("desk")
+    start = checkpoint().at
+    var silent_for = 0
+    for at, turn in turns {
+      var heard = ""
+      match turn {
+        :listen => {}
+        :send_line => heard = exchange("desk", "status\n")
+        :send_part_of_line => heard = exchange("desk", "x")
+        :news => expect ask("register climber-{at} 3600 {secret}") == "ok\n"
+      }
+
+      wait(Duration.from_ms(start + 7_000 * at + 6_500 - checkpoint().at))
+      heard += exchange("desk", "")
+      wait(Duration.from_ms(start + 7_000 * (at + 1) - checkpoint().at))
+
+      silent_for = if turn is :news { 7 } else { silent_for + 7 }
+      if turn is :news {
+        expect heard.lines().size == 1 and events_in(heard) == ["climber-{at} registered"]
+      } else if silent_for > 15 {
+        expect heard == "alive\n"
+        silent_for -= 15
+      } else {
+        expect heard == ""
+      }
+    }
   })
 }
 

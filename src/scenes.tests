@@ -28,6 +28,11 @@ pub fn send(connection: Str, text: Str) -> Text {
   write_bytes(connection, text, 10s).bytes().utf8_lossy()
 }
 
+// The same, where there may be no reply to wait for.
+pub fn exchange(connection: Str, text: Str) -> Text {
+  write_bytes(connection, text, 100ms).bytes().utf8_lossy()
+}
+
 pub fn log_in(connection: Str) { expect send(connection, "login {token}\n") == "ok\n" }
 
 // Runs one command on a new connection.
@@ -53,9 +58,7 @@ pub fn watch(connection: Str) -> Text {
 }
 
 // Returns the announcements that have reached a watcher since the last call, as in "ann overdue".
-pub fn news(connection: Str) -> List<Text> {
-  events_in(write_bytes(connection, "", 100ms).bytes().utf8_lossy())
-}
+pub fn news(connection: Str) -> List<Text> { events_in(exchange(connection, "")) }
 
 pub fn events_in(text: Str) -> List<Text> {
   text.lines().filter_map(line => {

@@ -137,6 +137,25 @@ fn start_watching(edit connection: listener.Connection) -> Int {
   standings.next
 }
 
+// Returns false if it's time for a heartbeat. What the watcher sends is dropped, and doesn't put
+// that off.
+fn wait_for_news(edit connection: listener.Connection, next: Int) -> Bool {
+  heartbeat_at = Clock.monotonic() + heartbeat_gap
+  while Base.next_announcement() <= next {
+    connection.mark_idle()
+    time_left = heartbeat_at - Clock.monotonic()
+    if time_left <= 0s { return false }
+    woken_by = connection.wait_for_input_or(
+      station.announced,
+      time_left,
+      () => Base.next_announcement() > next,
+    )
+    if woken_by is :input { connection.skip(connection.buffered_size()) }
+  }
+
+  true
+}
+
 // Sends where everyone stands, and then each announcement, until the connection ends.
 fn watch(edit connection: listener.Connection) {
   // Each read carries on from the batch or the standings that were just sent, so nothing is skipped
@@ -152,16 +171,8 @@ fn watch(edit connection: listener.Connection) {
   var next = start_watching(edit connection)
 
   loop {
-    connection.mark_idle()
-    match connection.wait_for_input_or(
-      station.announced,
-      heartbeat_gap,
-      () => Base.next_announcement() > next,
-    ) {
-      :input => connection.skip(connection.buffered_size())
-      :timed_out => connection.send("alive\n")  // So that a dead link can't pass for good news.
-      :condition_met => {}
-    }
+    // A heartbeat, so that a dead link can't pass for good news.
+    if not wait_for_news(edit connection, next) { connection.send("alive\n") }
 
     batch = Base.announcements_from(next)
     if batch.lost > 0 {

@@ -1,7 +1,7 @@
 import codec
 import tasks
-import server/scenarios { checkpoint, send_sigterm, write_bytes }
-import ./scenes { ask, log_in, register, secret, send, with_server }
+import server/scenarios { checkpoint, send_sigterm, set_disk_fault, wait, write_bytes }
+import ./scenes { ask, exchange, log_in, register, secret, send, with_server }
 import ./terms { Secret }
 
 with scenarios
@@ -34,6 +34,22 @@ test "when two coordinators register one name at once, only one succeeds" {
       () => tasks.map_index(2, i => send("desk-{i}", "register ann {60 + i} {secret}\n")),
     )
     expect replies.sorted() == ["error name_taken\n", "ok\n"]
+  })
+}
+
+test "a reply isn't held back while a later command waits for the disk" {
+  with_server(() => {
+    register("ann")
+    log_in("desk")
+    set_disk_fault(:full)
+    expect exchange(
+      "desk",
+      "status\nregister bo 60 {secret}\nremove ann\nregister cy 60 {secret}\n",
+    ) == "climber ann ok 60 2027-03-01T09:02:30Z\nok\n"
+    for _ in 0..3 {
+      wait(5s)
+      expect exchange("desk", "") == "unsaved\n"
+    }
   })
 }
 

@@ -74,6 +74,9 @@ fn run(edit connection: listener.Connection, command: Command) {
   claim never uses saved_state.Store
   claim never uses files
 
+  // A change waits for the disk, and earlier replies mustn't wait with it.
+  connection.flush()
+
   match command {
     :register(name, interval, secret) => connection.send(
       reply_to_change(name, Base.register(name, secret, interval, steady_clock.now()))

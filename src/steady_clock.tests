@@ -26,6 +26,19 @@ test "setting the clock back and then right again raises no alarm" {
   })
 }
 
+test "a crash just after the clock is put right raises no alarm" {
+  with_server(() => {
+    register("ann")
+    move_clock(-1h)
+    wait(1s)
+    move_clock(1h)
+    wait(5s)
+    kill()
+    start([])
+    expect ask("status") == "climber ann ok 60 2027-03-01T09:02:30Z\nok\n"
+  })
+}
+
 test "a jump forward counts as time that has passed, and a climber can recover from it" {
   with_server(() => {
     register("ann")

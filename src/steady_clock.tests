@@ -89,3 +89,37 @@ test "after a start with the clock set back, the next time that the server is do
     expect stage_of("ann") == "emergency"
   })
 }
+
+type Hours = u8 where it <= 3
+type Seconds = u8 where it <= 20
+type Mishap = make_slow_by(Hours) | pass(Seconds) | crash_for(Seconds)
+type Mishaps = List<Mishap> where it.size <= 8
+
+// The clock is only set while the server is up to see it, and never ahead of the true time. So the
+// server can always know how much time has really passed.
+test "no mix of crashes and a clock that's slow or right moves a deadline either way" (
+  mishaps: Mishaps,
+) {
+  set_time_limit(120s)
+  with_server(() => {
+    register("ann")
+    var hours_slow = 0
+    for mishap in mishaps {
+      match mishap {
+        :make_slow_by(hours) => {
+          move_clock(1h * (hours_slow - hours))
+          hours_slow = hours
+          wait(500ms)
+        }
+        :pass(seconds) => wait(1s * seconds)
+        :crash_for(seconds) => {
+          kill()
+          wait(1s * seconds)
+          start([])
+        }
+      }
+
+      expect ask("status").ends_with(" 60 2027-03-01T0{9 - hours_slow}:02:30Z\nok\n")
+    }
+  })
+}

@@ -13,7 +13,7 @@ pub fn keep_ticking() {
     Base.tick(clock.now)
 
     // The clock has to be saved.
-    if clock.is_set_back_since(previous) { station.changed.wake_all() }
+    if clock.has_shifted_since(previous) { station.changed.wake_all() }
     previous = clock
   }
 }

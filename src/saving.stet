@@ -85,9 +85,9 @@ fn save_changes() {
   Base.mark_saved(changes)
 }
 
-// A reading from before the machine's clock was set back would hide that much downtime.
-fn is_clock_set_back() -> Bool {
-  database.state().clock is some(saved) and Time.read().is_set_back_since(saved)
+// After a restart, a reading from before the shift would hide that much downtime, or invent it.
+fn has_clock_shifted() -> Bool {
+  database.state().clock is some(saved) and Time.read().has_shifted_since(saved)
 }
 
 // This is the store's only writer, so changes are saved in order. Once the station has stopped, it
@@ -97,7 +97,7 @@ pub fn keep_saving() {
   while not tasks.is_canceled() {
     _ = station.changed.wait_until(
       max_gap_between_saves,
-      () => Base.has_unsaved_changes() or is_clock_set_back() or Base.has_stopped(),
+      () => Base.has_unsaved_changes() or has_clock_shifted() or Base.has_stopped(),
     )
     is_last_try = Base.has_stopped()
     save_changes() catch e {

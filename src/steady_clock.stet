@@ -12,10 +12,11 @@ pub data Reading { now: Moment, wall: Moment }
 pub fn Reading.to_wall(self, moment: Moment) -> Moment { moment - (@now - @wall) }
 
 // The two clocks aren't read at quite the same instant, so a smaller step doesn't count.
-const min_set_back = 100ms
+const min_shift = 100ms
 
-pub fn Reading.is_set_back_since(self, earlier: Reading) -> Bool {
-  (@now - @wall) - (earlier.now - earlier.wall) >= min_set_back
+// Whether the gap between the two clocks has changed: the machine's was set back, or put right.
+pub fn Reading.has_shifted_since(self, earlier: Reading) -> Bool {
+  ((@now - @wall) - (earlier.now - earlier.wall)).abs() >= min_shift
 }
 
 pub type SteadyClock { latest: Reading, monotonic: MonotonicTime }

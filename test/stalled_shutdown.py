@@ -28,3 +28,5 @@ def check_shutdown(calls, files):
 
 
 check_shutdown("fsync,fdatasync", ["data/*"])
+check_shutdown("write,writev,pwrite64,pwritev", ["data/*"])
+check_shutdown("write,writev", ["log"])

@@ -21,6 +21,7 @@
 - If the machine's clock jumps forward, that counts as time that has passed. It can raise a false alarm, which the next answer ends.
 - A flood that fills the link can crowd out real answers. That raises alarms, and never hides one.
 - A log that hangs stops no alarm, though it may lose lines. It stops saves as soon as the store has something to log, and changes are then `unsaved`.
+- A shutdown gives the last save and the log ten seconds. Then the server exits with 1, and what wasn't saved is lost, as in a crash.
 - An emergency is announced once. The checks go on until the climber answers or is removed.
 - The timer ticks ten times a second, so each check may start up to a tenth of a second after it's due.
 - To change a climber's secret or interval, remove them and register them again, which starts their deadlines afresh.

@@ -29,6 +29,8 @@ claim never uses Base.register except [coordinator.handle_connection]
 claim never uses Base.remove except [coordinator.handle_connection]
 claim never uses Base.standings except [coordinator.handle_connection]
 
+const max_shutdown_wait = 10s
+
 data Options is cli.Cli {
   devices: net.Address,      // where devices call, over UDP
   coordinator: net.Address,  // where coordinators connect, over TCP
@@ -80,6 +82,13 @@ fn run(options: Options, tokens: config.Tokens) {
   })
 }
 
+// Nobody is watched once the station has stopped, so a disk that hangs mustn't keep the process
+// alive. This logs nothing, since it may be the log that hangs.
+fn limit_shutdown() {
+  has_stopped = station.changed.wait_until(() => Base.has_stopped())
+  if has_stopped and tasks.sleep(max_shutdown_wait) is :woke { tasks.quit(1) }
+}
+
 // The exit code is 2 for a bad setting, 3 if the data is in use, 4 if it's damaged, and 1 for any
 // other failure.
 fn main() {
@@ -89,7 +98,9 @@ fn main() {
   _serving = serving.begin()
   with saved_state.Store = database.open() {
     with Time = saving.load_clock() {
-      with Base = saving.load_station(), Backlog = Lines {} { run(options, tokens) }
+      with Base = saving.load_station(), Backlog = Lines {} {
+        tasks.cancel_when(() => run(options, tokens), limit_shutdown)
+      }
     }
   }
 }

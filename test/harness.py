@@ -94,10 +94,10 @@ def expect_steps(watcher, name, due, interval):
 
 
 @contextlib.contextmanager
-def stalled(process, calls, files=("data/*", "log")):
+def stalled(process, calls, files=("data/*", "log"), seconds=600):
     """Makes these system calls hang on the server's files, or skips the script."""
     paths = [f"-P{os.path.abspath(path)}" for pattern in files for path in glob.glob(pattern)]
-    command = ["strace", "-fqq", "-otrace", *paths, f"-einject={calls}:delay_enter=600s"]
+    command = ["strace", "-fqq", "-otrace", *paths, f"-einject={calls}:delay_enter={seconds}s"]
     tracer = shutil.which("strace") and subprocess.Popen([*command, f"-p{process.pid}"])
     time.sleep(1)
     if not tracer or tracer.poll() is not None:

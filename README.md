@@ -60,8 +60,8 @@ A command is one line. Its reply ends with a line that's `ok`, `unsaved` or `err
 | `watch` | Replies as `status` does, and then sends each announcement. The connection takes no more commands |
 
 - An announcement is `event NAME WHAT TIME`, where WHAT is `registered`, `overdue`, `warning`, `emergency`, `recovered` or `removed`. Each is also logged. Times are in UTC.
-- A watcher gets `alive` after 15 seconds with no news. **If that stops, so has the server or the link.** One who falls 100,000 announcements behind gets `lost N`, and the status again.
-- `unsaved` means that the change is in effect, but wasn't on disk within five seconds. The server keeps trying, and a restart meanwhile may undo it.
+- A watcher gets `alive` after 15 seconds with no news, whatever they send. **If that stops, so has the server or the link.** One who falls 100,000 announcements behind gets `lost N`, and the status again.
+- `unsaved` means that the change is in effect, but the climber's latest record wasn't on disk within five seconds. The server keeps trying, and a restart meanwhile may undo it.
 - The reasons are `bad_name`, `bad_interval`, `bad_secret`, `name_taken`, `unknown_name` and `full` (at 10,000 climbers). After `login_first`, `bad_token`, `try_later` or `bad_command`, the connection is closed.
 
 ## What's proved
@@ -72,31 +72,34 @@ Most of these are about one call to the station, for any state, packet and time.
 - The deadlines that it sets don't depend on when it arrived, and it leaves the climber `ok`. If they were `ok` and it came within half an interval of the check, nothing is announced.
 - Any other answer does only what time would have done without it. It moves no deadline, ends no alarm, raises none early, doesn't use up the challenge and doesn't change where challenges go. A hello can only read, and no call touches another climber.
 - No datagram can make the code that parses it or checks it panic.
-- That an old answer doesn't fit a new challenge rests on the system's random bytes, and that nobody can forge one rests on HMAC. Stet's HMAC hasn't been reviewed by a cryptographer.
+- That an old answer doesn't fit a new challenge rests on the system's random bytes, and that nobody can forge one rests on HMAC. That the code covers the kind, the nonce and the name is only tested. Stet's HMAC hasn't been reviewed by a cryptographer.
 
 **Checks and steps**
 - After a tick, every climber has reached each stage whose time in the table above has come, and took no step early. Each check that's due has a challenge, and one that was still current is left alone.
 - Each nonce is 16 random bytes, drawn just for its challenge.
-- Only current challenges are handed out: for a hello exactly when it's signed with the climber's secret, and to the last counted answer's address whenever a send is due. Sending them is only tested.
+- Only current challenges are handed out: for a hello exactly when it's signed with the climber's secret, and to the last counted answer's address whenever a send is due. Sending them, and how often, is only tested.
 - A new name is accepted while there are fewer than 10,000 climbers, with its first check due at once. Repeating a registration changes nothing. A registration or a removal leaves everyone else as they were.
 - Nothing but a removal or a correct answer can forget a climber or move their deadlines.
 
 **Announcements**
 - The station announces each registration, step, recovery and removal once and in order, and nothing else. So the announcements always add up to each climber's real stage, and the standings list everyone at that stage.
-- A reader gets them in order, and loses some only by falling more than 100,000 behind. A watcher's reads carry on from the standings that they were sent, and neither those nor the history's or the log's skip or repeat a batch. That readers are woken, and that each announcement in a batch becomes the right line, is only tested.
+- A reader gets them in order, and loses some only by falling more than 100,000 behind. A watcher's reads carry on from the standings that they were sent, and neither those nor the history's or the log's skip or repeat a batch. That readers are woken, and that each standing and announcement becomes the right line, is only tested.
 
 **Restarts**
 - A climber who's added, changed or removed stays unsaved until the store has confirmed a change that holds their present record. A coordinator is told `ok` only once the station has them as saved. That a save is ever made is only tested.
 - A station that's made from the store's rows has just those climbers, with the saved deadlines, at the stage that those give, and with no old challenge. What the store keeps through a crash is taken on trust from Stet's library.
-- The clock that deadlines are measured on starts no earlier than the saved reading that it's given, plus the downtime that the machine's clock shows. It then moves on by at least the time that has passed, whatever the machine's date does. Saving and loading that reading is only tested.
+- The clock that deadlines are measured on starts no earlier than the saved reading that it's given, plus the downtime that the machine's clock shows. It then moves on by at least the time that has passed, whatever the machine's date does. Saving and loading that reading is only tested, and so is that the clock doesn't run ahead. Time that the machine spends asleep isn't covered, as NOTES.md explains.
+
+**A disk that hangs**
+- The core that raises and sends the alarms has no call to a file or the log, even in a library. That doesn't cover its one line of output at the start, or warnings from Stet's runtime.
 
 **Logins and secrets**
 - Only a coordinator's connection registers, removes or lists climbers, and it can't reach the station until Stet's library has accepted its token.
 - Its commands can't read the store or any file, and the standings and announcements that they can read would be the same if everyone had other secrets. The reply to a repeated registration depends on the secret only by whether it's the very same one. This doesn't cover how long a reply takes, or the log. A device's challenge is signed with its secret, and HMAC is what keeps that hidden.
 
 ## What's only tested
-- On a simulated network, disk and clock: the packet layout, that ticks happen, that challenges reach devices and steps reach the coordinators and the log, the wording of replies, that the log shows no secret, and restarts, power cuts, failing disks and changes of date. Generated runs of registrations, removals, answers, replays, pauses and crashes are compared with a plain model, in src/main.tests.
-- On the built program, by the scripts in test/ and slow/: that steps come on time in a flood of junk and replays, with 10,000 climbers, and while the disk hangs. They allow a second, and it's usually about a tenth or less.
+- On a simulated network, disk and clock: the packet layout, that ticks happen, that challenges reach devices and steps reach the coordinators and the log, heartbeats, the wording of replies, that the log shows no secret, and restarts, power cuts, failing disks and changes of date. Generated runs of registrations, removals, answers, replays, pauses and crashes are compared with a plain model, in src/main.tests.
+- On the built program, by the scripts in test/ and slow/: that steps come on time in a flood of junk and replays, with 10,000 climbers, and while the disk or the log hangs. They allow a second, and it's usually about a tenth or less. Also that a shutdown saves what it can, and ends even if a disk hangs.
 
 ## What's checked at run time
 That a reader asks only for announcements that exist. A bug there would end the process.

@@ -91,7 +91,7 @@ Most of these are about one call to the station, for any state, packet and time.
 - The clock that deadlines are measured on starts no earlier than the saved reading that it's given, plus the downtime that the machine's clock shows. It then moves on by at least the time that has passed, whatever the machine's date does. Saving and loading that reading is only tested, and so is that the clock doesn't run ahead. Time that the machine spends asleep isn't covered, as NOTES.md explains.
 
 **A disk that hangs**
-- The core that raises and sends the alarms has no call to a file or the log, even in a library. That doesn't cover its one line of output at the start, or warnings from Stet's runtime.
+- The core that raises and sends the alarms makes no call to a file, even in a library. That it doesn't wait for the log is only tested, and warnings from Stet's runtime don't go through its queue.
 
 **Logins and secrets**
 - Only a coordinator's connection registers, removes or lists climbers, and it can't reach the station until Stet's library has accepted its token.

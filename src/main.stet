@@ -9,9 +9,7 @@ import system
 import tasks
 import server/config
 import server/listener
-import server/rate
 import server/saved_state
-import server/server_cores
 import ./alarms
 import ./climber { Climber }
 import ./coordinator
@@ -51,32 +49,28 @@ fn monitor(socket: net.Socket) {
   )
 }
 
-// This core raises the alarms and sends them. Its list must never have `files` or `Log`, which can
-// wait for a disk.
-fn serve(options: Options, tokens: config.Tokens)
-    uses Backlog, Base, Time, Clock, Console, Log.implement, Signal, listener.serve, network,
-      rate.Rates, server_cores.ServerCores, tasks {
-  socket = net.listen_udp(options.devices.host, options.devices.port)
-  with Log = QueuedLog {} {
-    has_listened = listener.serve(
-      options.coordinator.host,
-      options.coordinator.port,
-      coordinator.options,
-      port => Console.line("listening on {options.coordinator.line_with_port(port)}"),
-      connection => coordinator.handle_connection(edit connection, tokens),
-      coordinator.send_goodbye,
-      background: () => monitor(socket),
-    )
-    if not has_listened { fail CantListen {} }
-  }
+fn serve(options: Options, tokens: config.Tokens) {
+  // This core raises the alarms and sends them, so it mustn't wait for a disk.
+  claim never uses files
 
+  socket = net.listen_udp(options.devices.host, options.devices.port)
+  has_listened = listener.serve(
+    options.coordinator.host,
+    options.coordinator.port,
+    coordinator.options,
+    port => Console.line("listening on {options.coordinator.line_with_port(port)}"),
+    connection => coordinator.handle_connection(edit connection, tokens),
+    coordinator.send_goodbye,
+    background: () => monitor(socket),
+  )
+  if not has_listened { fail CantListen {} }
   Base.stop()
 }
 
 // A call to a stalled disk blocks its whole core, so the store and the log each have their own.
 fn run(options: Options, tokens: config.Tokens) {
   cores.each(3, core => match core {
-    0 => serve(options, tokens)
+    0 => with Log = QueuedLog {} { serve(options, tokens) }
     1 => database.upkeep().run(saving.keep_saving)
     else => tasks.cancel_when(alarms.keep_logging, log_queue.keep_writing)
   })

@@ -19,6 +19,9 @@ Build it with `stet build`. Then, in bash:
 
 `TOKENS` lists the coordinators, as `name:token` pairs with commas between them. Climbers are saved, with their secrets, in the folder that `DATA` names (`data` by default). After the first start, set `DATA_THERE=1`, so that a missing folder is an error and not an empty list. The coordinators' port isn't encrypted, so keep it on this machine or behind a tunnel.
 
+- **The machine mustn't sleep.** Nobody is watched meanwhile, and if its clock has been set back, the lost time may not count, which puts off every emergency.
+- **Saved data that's been cut short loses climbers,** as after a bad copy. The server starts without them, and at most logs a line, so check `status` after you move or restore it.
+
 ## Timing
 A climber's first check is due when they're registered, and the next ones follow an interval apart. Counting from the first check that goes unanswered:
 

@@ -58,6 +58,8 @@ A command is one line. Its reply ends with a line that's `ok`, `unsaved` or `err
 | `login TOKEN` | Has to come first |
 | `register NAME SECONDS SECRET` | Starts the checks. A name is 1 to 32 of `a-z 0-9 - _`, the interval is from a second to a year, and the secret is 16 to 64 random bytes in hex. It's safe to repeat |
 | `remove NAME` | Ends them |
+| `allow NAME SECONDS` | Sets the climber's longest rest, from 0 to 86400. It's 0 at first, and a change doesn't affect a rest under way |
+| `allow NAME` | Replies `allowance SECONDS` |
 | `status` | Lists `climber NAME STAGE SECONDS EMERGENCY_AT` for everyone |
 | `history` | Lists the latest 100,000 announcements since the server started, after `lost N` if there were more |
 | `watch` | Replies as `status` does, and then sends each announcement. The connection takes no more commands |
@@ -65,7 +67,7 @@ A command is one line. Its reply ends with a line that's `ok`, `unsaved` or `err
 - An announcement is `event NAME WHAT TIME`, where WHAT is `registered`, `overdue`, `warning`, `emergency`, `recovered` or `removed`. Each is also logged. Times are in UTC.
 - A watcher gets `alive` after 15 seconds with no news, whatever they send. **If that stops, so has the server or the link.** One who falls 100,000 announcements behind gets `lost N`, and the status again.
 - `unsaved` means that the change is in effect, but the climber's latest record wasn't on disk within five seconds. The server keeps trying, and a restart meanwhile may undo it.
-- The reasons are `bad_name`, `bad_interval`, `bad_secret`, `name_taken`, `unknown_name` and `full` (at 10,000 climbers). After `login_first`, `bad_token`, `try_later` or `bad_command`, the connection is closed.
+- The reasons are `bad_name`, `bad_interval`, `bad_secret`, `bad_allowance`, `name_taken`, `unknown_name` and `full` (at 10,000 climbers). After `login_first`, `bad_token`, `try_later` or `bad_command`, the connection is closed.
 
 ## What's proved
 Most of these are about one call to the station, for any state, packet and time. That the tasks make those calls, at the right time and with what really arrived, is only tested.

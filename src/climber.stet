@@ -3,7 +3,7 @@ must not panic
 
 import sha256
 import ./packet { Nonce, Packet }
-import ./terms { Interval, Name, Secret }
+import ./terms { Allowance, Interval, Name, Secret }
 
 pub table Stage | missed_replies: Int {
   ok            | 0
@@ -17,6 +17,7 @@ pub data Challenge { nonce: Nonce, issued: Moment }
 pub type Climber {
   secret: Secret,
   pub readonly interval: Interval,
+  pub readonly allowance: Allowance = 0,
   pub readonly due: Moment,  // When the first unanswered check falls due. Deadlines count from it.
   pub readonly stage: Stage = :ok,
   pub readonly challenge: Challenge? = none,  // The latest one, until it's answered.
@@ -37,7 +38,13 @@ pub fn Climber.has_terms(self, secret: Secret, interval: Interval) -> Bool {
 }
 
 pub spec fn Climber.has_terms_of(self, other: Climber) -> Bool {
-  @secret == other.secret and @interval == other.interval
+  @secret == other.secret and @interval == other.interval and @allowance == other.allowance
+}
+
+pub fn Climber.allow(edit self, allowance: Allowance) { @allowance = allowance }
+
+pub spec fn Climber.with_allowance(self, allowance: Allowance) -> Climber {
+  Climber { ..self, allowance }
 }
 
 pub spec fn Climber.differs_only_in_secret(self, other: Climber) -> Bool {
@@ -46,9 +53,16 @@ pub spec fn Climber.differs_only_in_secret(self, other: Climber) -> Bool {
 
 // What's saved of a climber. The stage follows from `due`. The challenge is left out, so that no
 // answer from before a restart can count after it.
-pub data Record { secret: Secret, interval: Interval, due: Moment }
+pub data Record { secret: Secret, interval: Interval, due: Moment, allowance: Allowance = 0 }
 
-pub fn Climber.record(self) -> Record { Record { secret: @secret, interval: @interval, due: @due } }
+pub fn Climber.record(self) -> Record {
+  Record { secret: @secret, interval: @interval, due: @due, allowance: @allowance }
+}
+
+pub fn Climber.restore(record: Record) -> Climber {
+  Record { secret, interval, due, allowance } = record
+  Climber { secret, interval, due, allowance }
+}
 
 // ## Escalation
 
@@ -181,7 +195,7 @@ pub fn Climber.accept_answer(edit self, call: Packet, now: Moment) -> Bool {
     old @challenge is some(challenge) and @due == challenge.issued + @interval
   }
 
-  claim @secret == old @secret and @interval == old @interval
+  claim @has_terms_of(old self)
 
   // A climber who has just answered isn't missing.
   claim if result { @stage is :ok and now < @deadline(:overdue) }

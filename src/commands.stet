@@ -3,16 +3,18 @@ import time
 import ./feed { Announcement }
 import ./station { Standing }
 import ./steady_clock { Reading }
-import ./terms { Interval, Name, Secret }
+import ./terms { Allowance, Interval, Name, Secret }
 
 pub type Command =
   | register(name: Name, interval: Interval, secret: Secret)
   | remove(name: Name)
+  | allow(name: Name, allowance: Allowance)
+  | show_allowance(name: Name)
   | status
   | history
   | watch
 
-pub type Mistake = bad_command | bad_name | bad_interval | bad_secret
+pub type Mistake = bad_command | bad_name | bad_interval | bad_secret | bad_allowance
 
 // Returns the token.
 pub fn parse_login(line: [u8]) -> Text? {
@@ -29,6 +31,11 @@ pub fn parse(line: [u8]) -> Command fails Mistake {
       terms.parse_secret(secret) else fail :bad_secret,
     )
     ["remove", name] => :remove(terms.parse_name(name) else fail :bad_name)
+    ["allow", name, allowance] => :allow(
+      terms.parse_name(name) else fail :bad_name,
+      terms.parse_allowance(allowance) else fail :bad_allowance,
+    )
+    ["allow", name] => :show_allowance(terms.parse_name(name) else fail :bad_name)
     ["status"] => :status
     ["history"] => :history
     ["watch"] => :watch

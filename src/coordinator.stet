@@ -66,6 +66,8 @@ fn run(edit connection: listener.Connection, command: Command) {
   claim never uses Base except [
     Base.register,
     Base.remove,
+    Base.allow,
+    Base.allowance_of,
     Base.standings,
     Base.next_announcement,
     Base.announcements_from,
@@ -82,6 +84,11 @@ fn run(edit connection: listener.Connection, command: Command) {
       reply_to_change(name, Base.register(name, secret, interval, steady_clock.now()))
     )
     :remove(name) => connection.send(reply_to_change(name, Base.remove(name, steady_clock.now())))
+    :allow(name, allowance) => connection.send(reply_to_change(name, Base.allow(name, allowance)))
+    :show_allowance(name) => connection.send(match Base.allowance_of(name) {
+      some(seconds) => "allowance {seconds}\nok\n"
+      none => "error unknown_name\n"
+    })
     :status => send_standings(edit connection, Base.standings())
     :history => send_history(edit connection)
     :watch => watch(edit connection)

@@ -26,6 +26,32 @@ test "a registration can be repeated, but not changed" {
   })
 }
 
+test "an allowance is up to a day, and lasts as long as its registration" {
+  with_server(() => {
+    register("ann")
+    log_in("desk")
+    for (command, reply) in [
+      ("allow ann", "allowance 0\nok"),
+      ("allow ann 86400", "ok"),
+      ("allow ann 86401", "error bad_allowance"),
+      ("allow ann -1", "error bad_allowance"),
+      ("allow ann 1.5", "error bad_allowance"),
+      ("allow zed 5", "error unknown_name"),
+      ("allow zed", "error unknown_name"),
+      ("allow Ann 5", "error bad_name"),
+      ("allow Ann", "error bad_name"),
+      ("register ann 60 {secret}", "ok"),
+      ("allow ann", "allowance 86400\nok"),
+      ("status", "climber ann ok 60 2027-03-01T09:02:30Z\nok"),
+      ("remove ann", "ok"),
+      ("register ann 60 {secret}", "ok"),
+      ("allow ann", "allowance 0\nok"),
+    ] {
+      expect send("desk", "{command}\n") == "{reply}\n"
+    }
+  })
+}
+
 test "when two coordinators register one name at once, only one succeeds" {
   with_server(() => {
     for i in 0..2 { log_in("desk-{i}") }
@@ -57,7 +83,15 @@ test "nothing runs without a login" {
   with_server(() => {
     register("ann")
     (first_line, reason) = each(("status", "login_first"), ("login {secret}", "bad_token"))
-    command = each("remove ann", "register bo 60 {secret}", "status", "history", "watch")
+    command = each(
+      "remove ann",
+      "register bo 60 {secret}",
+      "allow ann 5",
+      "allow ann",
+      "status",
+      "history",
+      "watch",
+    )
     reply = write_bytes("stranger", "{first_line}\n{command}\n", 10s)
     expect reply.bytes() == "error {reason}\n" and reply.is_closed()
     expect ask("status") == "climber ann ok 60 2027-03-01T09:02:30Z\nok\n"

@@ -22,9 +22,11 @@ import ./steady_clock { Time }
 // Only the station's methods issue challenges, and they claim that the nonces are random.
 claim never uses Climber.issue_challenge except [Station.register, Station.tick]
 
-// Only a coordinator's connection registers, removes or lists climbers.
+// Only a coordinator's connection changes or looks up climbers.
 claim never uses Base.register except [coordinator.handle_connection]
 claim never uses Base.remove except [coordinator.handle_connection]
+claim never uses Base.allow except [coordinator.handle_connection]
+claim never uses Base.allowance_of except [coordinator.handle_connection]
 claim never uses Base.standings except [coordinator.handle_connection]
 
 const max_shutdown_wait = 10s

@@ -1,5 +1,5 @@
 import server/scenarios {
-  checkpoint, kill, move_clock, power_loss, send_sigterm, set_disk_fault, start, wait,
+  checkpoint, kill, move_clock, power_loss, send_sigterm, set_disk_fault, start, wait, write_file,
 }
 import ./scenes {
   ask, call, check_in, events_in, log_in, news, prepare_answer, register, secret, send, stage_of,
@@ -19,6 +19,35 @@ test "registrations, removals and check-ins outlast a restart, which moves no de
     wait(10s)
     start([])
     expect ask("status") == before
+  })
+}
+
+test "an allowance is confirmed only once it's saved, and then outlasts a power cut" {
+  with_server(() => {
+    register("ann")
+    set_disk_fault(:full)
+    for _ in 0..2 { expect ask("allow ann 600") == "unsaved\n" }
+    expect ask("allow ann") == "allowance 600\nok\n"
+
+    set_disk_fault(:ok)
+    expect ask("allow ann 600") == "ok\n"
+    power_loss()
+    start([])
+    expect ask("allow ann") == "allowance 600\nok\n"
+  })
+}
+
+// The last build without rests wrote these, after registering Ann.
+const data_before_rests = embed "../test/data_before_rests/"
+
+test "data from before there were rests still opens, and allows none" {
+  with_server(() => {
+    kill()
+    for (name, bytes) in data_before_rests { write_file("data/{name}", bytes) }
+    start([])
+    expect ask("status") == "climber ann ok 31536000 2029-07-06T21:19:47Z\nok\n"
+    expect ask("allow ann") == "allowance 0\nok\n"
+    _ = check_in("ann")
   })
 }
 

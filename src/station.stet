@@ -7,7 +7,7 @@ import tasks
 import ./climber { Climber, Record, Stage }
 import ./feed { Announcement, Batch, Event, Feed, steps }
 import ./packet { Packet }
-import ./terms { Interval, Name, Secret }
+import ./terms { Allowance, Interval, Name, Secret }
 
 const max_climbers = 10_000
 const max_announcements = 10 * max_climbers  // Several times what one tick can make.
@@ -22,6 +22,8 @@ pub const saved = tasks.Notify.new()
 pub locked port Base = Station {
   register,
   remove,
+  allow,
+  allowance_of,
   standings,
   tick,
   reply_to_hello,
@@ -75,14 +77,15 @@ pub type Station {
     }
   }
 
-  // Nothing but a removal or an answer can forget a climber or move their deadlines.
-  claim every method except [remove, receive_answer] {
+  // Nothing but a removal or an answer can forget a climber or move their deadlines. `allow` claims
+  // to change just the allowance.
+  claim every method except [remove, allow, receive_answer] {
     every name, climber in old @climbers { @record_of(name) == climber.record() }
   }
 
 // The steps that have come due are announced, even those that were announced before the restart.
 pub fn Station.restore(records: [(Name, Record)], now: Moment) -> Station {
-  // Everyone who was saved is back, with the secret, interval and deadlines that were saved.
+  // Everyone who was saved is back, with the terms and deadlines that were saved.
   claim every (name, _) in records { result.climbers.has(name) }
   claim every name, climber in result.climbers {
     any (saved_name, record) in records { saved_name == name and record == climber.record() }
@@ -101,9 +104,7 @@ pub fn Station.restore(records: [(Name, Record)], now: Moment) -> Station {
   }
 
   var station = Station {}
-  for (name, record) in records {
-    station.climbers[name] = Climber(record.secret, record.interval, record.due)
-  }
+  for (name, record) in records { station.climbers[name] = Climber.restore(record) }
 
   station.tick(now)
   station
@@ -155,7 +156,7 @@ pub fn Station.register(
   // A new climber's first check is due at once, and has its challenge.
   claim if result is none and not (old @climbers).has(name) {
     @climbers.get(name) is some(added)
-      and added.record() == Record { secret, interval, due: now }
+      and added.record() == Record { secret, interval, due: now, allowance: 0 }
       and added.stage is :ok
       and added.challenge?.issued == now
       and not @contacts.has(name)
@@ -196,6 +197,24 @@ pub fn Station.remove(edit self, name: Name, now: Moment) -> Refusal? {
   mark_unsaved(edit @unsaved, name)
   none
 }
+
+pub fn Station.allow(edit self, name: Name, allowance: Allowance) -> Refusal? {
+  // Nothing changes but the allowance, so no deadline moves.
+  claim match (old @climbers).get(name) {
+    some(before) => result is none and @climbers.get(name) == before.with_allowance(allowance)
+    none => result is some(:unknown_name) and identical(self, old self)
+  }
+
+  claim @changes_only(name, since: old self) and identical(@contacts, old @contacts)
+
+  edit climber = @climbers.get(name) else return :unknown_name
+  if climber.allowance == allowance { return none }
+  climber.allow(allowance)
+  mark_unsaved(edit @unsaved, name)
+  none
+}
+
+pub fn Station.allowance_of(self, name: Name) -> Allowance? { @climbers.get(name)?.allowance }
 
 pub fn Station.standings(self) -> Standings {
   // Everyone is listed once, as they stand.
@@ -510,6 +529,7 @@ pub proof fn secrets_are_hidden(station: Station, other: Station, number: Int, n
   }
 
   claim other.is_saved(name) == station.is_saved(name)
+  claim other.allowance_of(name) == station.allowance_of(name)
 }
 
 // ## Shutting down

@@ -38,7 +38,7 @@ fn handle_datagram(socket: net.Socket, bytes: [u8], sender: net.Peer) {
       _ = tasks.limit_waits(max_reply_wait, () => Udp.reply(socket, sender, challenge.bytes()))
     }
     :answer => Base.receive_answer(call, sender, steady_clock.now())
-    :challenge => {}
+    :challenge | :request(_) | :grant(_) | :wake => {}
   }
 }
 

@@ -1,11 +1,13 @@
-// The datagrams between the server and a device. Every kind has the same layout:
+// The datagrams between the server and a device. They're laid out like this:
 //
 //     "CCM1" | kind, 1 byte | nonce, 16 bytes | name, 1 to 32 bytes | code, 32 bytes
 //
+// A request and a grant also have their seconds, in four big-endian bytes before the name.
+//
 // The code is the HMAC-SHA-256 of all that comes before it, keyed with the climber's secret. It
 // covers the kind, so a challenge that's sent back isn't an answer, and the name, so one climber's
-// answer isn't another's. A challenge is no larger than the hello that asks for it, so the server
-// can't be used to amplify a flood.
+// answer isn't another's. A reply is no larger than the call that asks for it, so the server can't
+// be used to amplify a flood.
 must not panic
 
 import sha256
@@ -13,15 +15,29 @@ import ./terms { Name, Secret }
 
 const magic = "CCM1"
 const nonce_size = 16
+const seconds_size = 4
 const code_size = 32
 const nonce_at = magic.size + 1
-const name_at = nonce_at + nonce_size
-pub const max_size = name_at + terms.max_name_size + code_size
+const nonce_end = nonce_at + nonce_size
+pub const max_size = nonce_end + seconds_size + terms.max_name_size + code_size
 
-pub table Kind | letter: u8 {
-  hello        | 'H'  // A device asks for its current challenge. The nonce means nothing.
-  challenge    | 'C'  // The server sends the nonce to answer.
-  answer       | 'A'  // The device sends that nonce back.
+pub type Kind =
+  | hello                  // A device asks for its current challenge. The nonce means nothing.
+  | challenge              // The server sends the nonce to answer.
+  | answer                 // The device sends that nonce back.
+  | request(seconds: u32)  // The same, but it also asks for a rest.
+  | grant(seconds: u32)    // The server says how long a rest that request got, which may be 0.
+  | wake                   // The device ends the rest that began with this nonce.
+
+fn Kind.letter(self) -> u8 {
+  match self {
+    :hello => 'H'
+    :challenge => 'C'
+    :answer => 'A'
+    :request(_) => 'R'
+    :grant(_) => 'G'
+    :wake => 'W'
+  }
 }
 
 pub type Nonce = List<u8> where it.size == nonce_size
@@ -34,7 +50,11 @@ pub fn random_nonce() -> Nonce {
 }
 
 fn signed_part(kind: Kind, nonce: Nonce, name: Name) -> List<u8> {
-  concat([magic, [kind.letter], nonce, name])
+  match kind {
+    :request(seconds) | :grant(seconds) =>
+      concat([magic, [kind.letter()], nonce, seconds.be_bytes(), name])
+    :hello | :challenge | :answer | :wake => concat([magic, [kind.letter()], nonce, name])
+  }
 }
 
 pub fn signed(kind: Kind, nonce: Nonce, name: Name, secret: Secret) -> Packet {
@@ -57,11 +77,21 @@ pub fn Packet.bytes(self) -> List<u8> { signed_part(@kind, @nonce, @name) + @cod
 // This only reads the layout. It doesn't check the code.
 pub fn parse(bytes: [u8]) -> Packet? {
   code_at = bytes.size - code_size
-  if code_at < name_at or not bytes.starts_with(magic) { return none }
+  if code_at < nonce_end or not bytes.starts_with(magic) { return none }
+  (kind, name_at) = match bytes[magic.size] {
+    'H' => (Kind.hello, nonce_end)
+    'C' => (Kind.challenge, nonce_end)
+    'A' => (Kind.answer, nonce_end)
+    'R' => (Kind.request(try bytes.be32(nonce_end)), nonce_end + seconds_size)
+    'G' => (Kind.grant(try bytes.be32(nonce_end)), nonce_end + seconds_size)
+    'W' => (Kind.wake, nonce_end)
+    else => return none
+  }
+
   Packet {
-    kind: try Kind.all.first_where(kind => kind.letter == bytes[magic.size]),
-    nonce: copy bytes[nonce_at..name_at],
-    name: try terms.parse_name(bytes[name_at..code_at]),
+    kind,
+    nonce: copy bytes[nonce_at..nonce_end],
+    name: try terms.parse_name(try bytes.slice(name_at, code_at)),
     code: copy bytes[code_at..],
   }
 }

@@ -7,12 +7,16 @@ import ./terms { Allowance, Interval, Name, Secret }
 
 pub table Stage | missed_replies: Int {
   ok            | 0
+  resting       | 0
   overdue       | 1
   warning       | 2
   emergency     | 3
 }
 
 pub data Challenge { nonce: Nonce, issued: Moment }
+
+// What came of a request for a rest. With 0 seconds, it was a plain answer.
+pub data Grant { nonce: Nonce, seconds: u32 }
 
 pub type Climber {
   secret: Secret,
@@ -21,7 +25,13 @@ pub type Climber {
   pub readonly due: Moment,  // When the first unanswered check falls due. Deadlines count from it.
   pub readonly stage: Stage = :ok,
   pub readonly challenge: Challenge? = none,  // The latest one, until it's answered.
+  pub readonly grant: Grant? = none,  // There's one if the last counted answer was a request.
 }
+  // A rest lasts until `due`. It has no challenge, so no call can count during it.
+  claim if @stage is :resting {
+    @challenge is none and @grant is some(grant) and grant.seconds > 0
+  }
+
   // No check starts early, so its challenge outlasts the half interval that there is to answer it.
   claim if @challenge is some(challenge) { challenge.issued >= @due }
   claim every method except [issue_challenge] { @challenge is none or @challenge == old @challenge }
@@ -51,17 +61,34 @@ pub spec fn Climber.differs_only_in_secret(self, other: Climber) -> Bool {
   other == Climber { ..self, secret: other.secret }
 }
 
-// What's saved of a climber. The stage follows from `due`. The challenge is left out, so that no
-// answer from before a restart can count after it.
-pub data Record { secret: Secret, interval: Interval, due: Moment, allowance: Allowance = 0 }
-
-pub fn Climber.record(self) -> Record {
-  Record { secret: @secret, interval: @interval, due: @due, allowance: @allowance }
+// What's saved of a climber. The stage follows from `due` and the grant. The challenge is left out,
+// so that no answer from before a restart can count after it.
+pub data Record {
+  secret: Secret,
+  interval: Interval,
+  due: Moment,
+  allowance: Allowance = 0,
+  grant: Grant? = none,
 }
 
-pub fn Climber.restore(record: Record) -> Climber {
-  Record { secret, interval, due, allowance } = record
-  Climber { secret, interval, due, allowance }
+pub fn Record.is_resting(self, now: Moment) -> Bool {
+  claim result == (@grant is some(grant) and grant.seconds > 0 and now < @due)
+
+  (@grant?.seconds else 0) > 0 and now < @due
+}
+
+pub fn Climber.record(self) -> Record {
+  Record { secret: @secret, interval: @interval, due: @due, allowance: @allowance, grant: @grant }
+}
+
+pub fn Climber.restore(record: Record, now: Moment) -> Climber {
+  Record { secret, interval, due, allowance, grant } = record
+  stage = if record.is_resting(now) { Stage.resting } else { Stage.ok }
+  Climber { secret, interval, due, allowance, grant, stage }
+}
+
+pub fn Climber.resting_until(self) -> Moment? {
+  if @stage is :resting { @due } else { none }
 }
 
 // ## Escalation
@@ -75,15 +102,16 @@ pub fn Climber.deadline(self, stage: Stage) -> Moment {
   @due + (@interval * (stage.missed_replies - 1) + @interval / 2)
 }
 
-// Every step whose deadline has come has been taken.
+// Every step whose deadline has come has been taken, and no rest has run over.
 pub spec fn Climber.is_up_to_date(self, now: Moment) -> Bool {
-  (now < @deadline(:overdue) or @stage is :overdue | :warning | :emergency)
+  (now < @due or @stage is not :resting)
+    and (now < @deadline(:overdue) or @stage is :overdue | :warning | :emergency)
     and (now < @deadline(:warning) or @stage is :warning | :emergency)
     and (now < @deadline(:emergency) or @stage is :emergency)
 }
 
 // The climber as time alone leaves them at `now`: at the last stage whose deadline has come, unless
-// they were already past it.
+// they were already past it. A rest ends when the next check falls due.
 pub spec fn Climber.as_of(self, now: Moment) -> Climber {
   reached = if now >= @deadline(:emergency) {
     Stage.emergency
@@ -95,7 +123,7 @@ pub spec fn Climber.as_of(self, now: Moment) -> Climber {
     Stage.ok
   }
 
-  if reached.missed_replies > @stage.missed_replies {
+  if reached.missed_replies > @stage.missed_replies or (@stage is :resting and now >= @due) {
     Climber { ..self, stage: reached }
   } else {
     self
@@ -114,6 +142,7 @@ pub fn Climber.escalate(edit self, now: Moment) -> List<Stage> {
   claim self == Climber { ..old self, stage: @stage }
   claim self == (old self).as_of(now)
 
+  if @stage is :resting and now >= @due { @stage = :ok }
   var steps = List<Stage>()
   for stage in Stage.all {
     if stage.missed_replies > @stage.missed_replies and now >= @deadline(stage) {
@@ -137,7 +166,7 @@ pub fn Climber.current_challenge(self, now: Moment) -> Challenge? {
 }
 
 pub fn Climber.needs_challenge(self, now: Moment) -> Bool {
-  now >= @due and @current_challenge(now) is none
+  now >= @due and @stage is not :resting and @current_challenge(now) is none
 }
 
 // The nonce has to be unpredictable, and never used before.
@@ -172,9 +201,34 @@ pub fn Climber.has_signed(self, call: Packet) -> Bool { call.is_signed_with(@sec
 pub spec fn Climber.is_answered_by(self, call: Packet, now: Moment) -> Bool {
   @challenge is some(challenge)
     and now < challenge.issued + @interval
-    and call.kind is :answer
+    and call.kind is :answer | :request(_)
     and call.nonce == challenge.nonce
     and call.is_signed_with(@secret)
+}
+
+// The seconds of rest that a call gets if it counts, which for a plain answer is 0.
+pub spec fn Climber.rest_for(self, call: Packet) -> u32 {
+  :request(wanted) = call.kind else return 0
+  if 1s * wanted <= @interval or 1s * @allowance <= @interval { return 0 }
+  if wanted <= @allowance { wanted } else { @allowance }
+}
+
+// What a call that counts makes of a climber. None of it depends on when the call arrived.
+pub spec fn Climber.has_answered(self, before: Climber, call: Packet) -> Bool {
+  seconds = before.rest_for(call)
+  @has_terms_of(before)
+    and @challenge is none
+    and before.challenge is some(challenge)
+    and if seconds > 0 {
+      @stage is :resting and @due == challenge.issued + 1s * seconds
+    } else {
+      @stage is :ok and @due == challenge.issued + @interval
+    }
+    and if call.kind is :request(_) {
+      @grant == Grant { nonce: call.nonce, seconds }
+    } else {
+      @grant is none
+    }
 }
 
 // Returns whether the call counted as a sign of life.
@@ -191,17 +245,21 @@ pub fn Climber.accept_answer(edit self, call: Packet, now: Moment) -> Bool {
   }
 
   // Holding an answer back gains nothing, since the deadlines don't depend on when it arrives.
-  claim if result {
-    old @challenge is some(challenge) and @due == challenge.issued + @interval
+  claim if result { @has_answered(old self, call) }
+
+  // A rest is never longer than the climber asked, or was allowed.
+  claim if result and @stage is :resting {
+    call.kind is :request(wanted)
+      and old @challenge is some(challenge)
+      and @due <= challenge.issued + 1s * wanted
+      and @due <= challenge.issued + 1s * @allowance
   }
 
-  claim @has_terms_of(old self)
-
   // A climber who has just answered isn't missing.
-  claim if result { @stage is :ok and now < @deadline(:overdue) }
+  claim if result { @stage is :ok | :resting and now < @due }
 
   challenge = @current_challenge(now) else return false
-  if call.kind is not :answer or call.nonce != challenge.nonce { return false }
+  if call.kind is not :answer | :request(_) or call.nonce != challenge.nonce { return false }
   if not @has_signed(call) { return false }
 
   // An answer shows only that the climber was there at some time since the challenge was issued.
@@ -209,5 +267,16 @@ pub fn Climber.accept_answer(edit self, call: Packet, now: Moment) -> Bool {
   @due = challenge.issued + @interval
   @stage = :ok
   @challenge = none
+  @grant = none
+  if call.kind is :request(wanted) {
+    seconds = min(wanted, @allowance)
+    is_rest = 1s * seconds > @interval
+    @grant = Grant { nonce: call.nonce, seconds: if is_rest { seconds } else { 0 } }
+    if is_rest {
+      @due = challenge.issued + 1s * seconds
+      @stage = :resting
+    }
+  }
+
   true
 }

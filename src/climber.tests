@@ -94,3 +94,42 @@ test "a climber's stage is the number of replies missed since the last answer" (
     expect ann.stage.missed_replies == min(3, unanswered.count(check => now >= check.at + 30s))
   }
 }
+
+fn request(number: Int, seconds: u32) -> Packet {
+  packet.signed(:request(seconds), nonce(number), "ann", secret)
+}
+
+test "a grant is the smaller of the request and the allowance, if that's over the interval" {
+  (wanted, allowance, granted) = each(
+    (61, 600, 61),
+    (600, 61, 61),
+    (4_294_967_295, 86_400, 86_400),
+    (60, 600, 0),
+    (600, 60, 0),
+    (0, 600, 0),
+    (600, 0, 0),
+  )
+  var ann = challenged_climber()
+  ann.allow(u32(allowance))
+  expect ann.accept_answer(request(1, u32(wanted)), start + each(0s, 1m - 1us))
+  expect ann.grant?.seconds == u32(granted) and (ann.stage is :resting) == (granted > 0)
+  expect ann.due == start + 1s * max(granted, 60)
+}
+
+fn resting_climber() -> Climber {
+  var ann = challenged_climber()
+  ann.allow(600)
+  expect ann.accept_answer(request(1, 600), start)
+  ann
+}
+
+test "a rest ends exactly on time, and so does each step after it" {
+  var ann = resting_climber()
+  end = start + 10m
+  expect ann.escalate(end - 1us) == [] and ann.stage is :resting
+  expect not ann.needs_challenge(end - 1us)
+  expect ann.escalate(end) == [] and ann.stage is :ok and ann.needs_challenge(end)
+  for (wait, stage) in [(30s, Stage.overdue), (90s, Stage.warning), (150s, Stage.emergency)] {
+    expect ann.escalate(end + wait - 1us) == [] and ann.escalate(end + wait) == [stage]
+  }
+}

@@ -44,13 +44,15 @@ pub fn parse(line: [u8]) -> Command fails Mistake {
 }
 
 pub fn standing_line(standing: Standing, clock: Reading) -> Text {
-  Standing { name, stage, interval, emergency_at } = standing
-  "climber {name} {stage.name} {interval.seconds()} {time_text(emergency_at, clock)}\n"
+  Standing { name, stage, interval, emergency_at, resting_until } = standing
+  until = if resting_until is some(end) { " {time_text(end, clock)}" } else { "" }
+  "climber {name} {stage.name} {interval.seconds()} {time_text(emergency_at, clock)}{until}\n"
 }
 
 pub fn announcement_line(announcement: Announcement, clock: Reading) -> Text {
   Announcement { at, name, event } = announcement
-  "event {name} {event.word()} {time_text(at, clock)}\n"
+  until = if event is :resting(end) { " {time_text(end, clock)}" } else { "" }
+  "event {name} {event.word()} {time_text(at, clock)}{until}\n"
 }
 
 // In UTC, to the second, as in 2027-03-01T09:00:30Z.

@@ -37,8 +37,8 @@ fn handle_datagram(socket: net.Socket, bytes: [u8], sender: net.Peer) {
       challenge = Base.reply_to_hello(call, steady_clock.now()) else return
       _ = tasks.limit_waits(max_reply_wait, () => Udp.reply(socket, sender, challenge.bytes()))
     }
-    :answer => Base.receive_answer(call, sender, steady_clock.now())
-    :challenge | :request(_) | :grant(_) | :wake => {}
+    :answer | :request(_) => Base.receive_answer(call, sender, steady_clock.now())
+    :challenge | :grant(_) | :wake => {}
   }
 }
 

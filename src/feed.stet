@@ -5,7 +5,14 @@ must only panic explicitly
 import ./climber { Stage }
 import ./terms { Name }
 
-pub type Event = registered | escalated(Stage) | recovered | removed
+pub type Event =
+  | registered
+  | escalated(Stage)
+  | recovered
+  | resting(until: Moment)
+  | rest_over
+  | removed
+
 pub data Announcement { at: Moment, name: Name, event: Event }
 
 pub fn Event.word(self) -> Str {
@@ -13,6 +20,8 @@ pub fn Event.word(self) -> Str {
     :registered => "registered"
     :escalated(stage) => stage.name
     :recovered => "recovered"
+    :resting(_) => "resting"
+    :rest_over => "rest_over"
     :removed => "removed"
   }
 }
@@ -44,10 +53,15 @@ pub spec fn Feed.news_of(self, name: Name) -> [Announcement] {
 
 // The stage that someone who has read every announcement takes a climber to be in.
 pub spec fn Feed.stage_told(self, name: Name) -> Stage {
-  if @news_of(name).last()?.event is some(:escalated(stage)) { stage } else { :ok }
+  match @news_of(name).last()?.event {
+    some(:escalated(stage)) => stage
+    some(:resting(_)) => :resting
+    else => :ok
+  }
 }
 
-// The announcements of a climber's steps from one stage up to another: one for each, in order.
+// The announcements of a climber's steps from one stage up to another: one for each, in order,
+// after the end of any rest that they've left.
 pub spec fn steps(at: Moment, name: Name, from: Stage, to: Stage) -> [Announcement] {
   all = [
     Announcement { at, name, event: :escalated(:overdue) },
@@ -55,7 +69,13 @@ pub spec fn steps(at: Moment, name: Name, from: Stage, to: Stage) -> [Announceme
     Announcement { at, name, event: :escalated(:emergency) },
   ]
 
-  all[from.missed_replies..max(from.missed_replies, to.missed_replies)]
+  ending = if from is :resting and to is not :resting {
+    [Announcement { at, name, event: :rest_over }]
+  } else {
+    []
+  }
+
+  ending + all[from.missed_replies..max(from.missed_replies, to.missed_replies)]
 }
 
 // Up to `limit` announcements, and the number of the one that follows them. `lost` is how many the

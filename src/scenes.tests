@@ -62,7 +62,7 @@ pub fn news(connection: Str) -> List<Text> { events_in(exchange(connection, ""))
 
 pub fn events_in(text: Str) -> List<Text> {
   text.lines().filter_map(line => {
-    ["event", name, event, _] = line.words().list()[..] else return none
+    ["event", name, event, ..] = line.words().list()[..] else return none
     "{name} {event}"
   })
 }

@@ -83,7 +83,8 @@ pub type Station {
     every name, climber in old @climbers { @record_of(name) == climber.record() }
   }
 
-// The steps that have come due are announced, even those that were announced before the restart.
+// The rests that are still running and the steps that have come due are announced, even those that
+// were announced before the restart.
 pub fn Station.restore(records: [(Name, Record)], now: Moment) -> Station {
   // Everyone who was saved is back, with the terms and deadlines that were saved.
   claim every (name, _) in records { result.climbers.has(name) }
@@ -94,8 +95,14 @@ pub fn Station.restore(records: [(Name, Record)], now: Moment) -> Station {
   // Each is at just the stage that those deadlines give, and has been through the steps up to it.
   claim every name, climber in result.climbers {
     climber.is_up_to_date(now)
-      and (climber.stage is :ok or now >= climber.deadline(climber.stage))
-      and result.feed.news_of(name) == steps(now, name, :ok, climber.stage)
+      and (climber.stage is :resting) == climber.record().is_resting(now)
+      and (climber.stage is :ok | :resting or now >= climber.deadline(climber.stage))
+      and result.feed.news_of(name)
+        == if climber.stage is :resting {
+          [Announcement { at: now, name, event: :resting(climber.due) }]
+        } else {
+          steps(now, name, :ok, climber.stage)
+        }
   }
 
   // No challenge is an old one.
@@ -104,7 +111,12 @@ pub fn Station.restore(records: [(Name, Record)], now: Moment) -> Station {
   }
 
   var station = Station {}
-  for (name, record) in records { station.climbers[name] = Climber.restore(record) }
+  for (name, record) in records { station.climbers[name] = Climber.restore(record, now) }
+  for name, climber in station.climbers {
+    if climber.resting_until() is some(until) {
+      announce(edit station.feed, now, name, :resting(until))
+    }
+  }
 
   station.tick(now)
   station
@@ -126,7 +138,13 @@ spec fn Station.changes_only(self, name: Name, since: Station) -> Bool {
 pub type Refusal = name_taken | full | unknown_name
 
 // What a coordinator is shown of a climber.
-pub data Standing { name: Name, stage: Stage, interval: Interval, emergency_at: Moment }
+pub data Standing {
+  name: Name,
+  stage: Stage,
+  interval: Interval,
+  emergency_at: Moment,
+  resting_until: Moment?,
+}
 
 // Where everyone stands, and the number of the first announcement that isn't reflected in that.
 pub data Standings { climbers: List<Standing>, next: Int }
@@ -156,7 +174,7 @@ pub fn Station.register(
   // A new climber's first check is due at once, and has its challenge.
   claim if result is none and not (old @climbers).has(name) {
     @climbers.get(name) is some(added)
-      and added.record() == Record { secret, interval, due: now, allowance: 0 }
+      and added.record() == Record { secret, interval, due: now, allowance: 0, grant: none }
       and added.stage is :ok
       and added.challenge?.issued == now
       and not @contacts.has(name)
@@ -224,6 +242,11 @@ pub fn Station.standings(self) -> Standings {
       and standing.stage == climber.stage
       and standing.interval == climber.interval
       and standing.emergency_at == climber.deadline(:emergency)
+      and if climber.stage is :resting {
+        standing.resting_until == climber.due
+      } else {
+        standing.resting_until is none
+      }
   }
 
   claim result.next == @feed.history.size
@@ -233,6 +256,7 @@ pub fn Station.standings(self) -> Standings {
     stage: climber.stage,
     interval: climber.interval,
     emergency_at: climber.deadline(:emergency),
+    resting_until: climber.resting_until(),
   })
 
   Standings { climbers, next: @feed.next }
@@ -245,7 +269,7 @@ spec fn Station.steps_due(self, name: Name, now: Moment) -> [Announcement] {
   steps(now, name, climber.stage, climber.as_of(now).stage)
 }
 
-// Takes each step and issues each challenge that has come due.
+// Ends each rest, takes each step and issues each challenge that has come due.
 pub fn Station.tick(edit self, now: Moment) {
   claim every name: Name { @emergency_at(name) == (old self).emergency_at(name) }
   claim every _, climber in @climbers { climber.is_up_to_date(now) }
@@ -302,6 +326,10 @@ fn escalate(edit climber: Climber, edit feed: Feed, name: Name, now: Moment) {
         + if other == name { steps(now, name, old climber.stage, climber.stage) } else { [] }
   }
 
+  if climber.resting_until() is some(until) and now >= until {
+    announce(edit feed, now, name, :rest_over)
+  }
+
   for stage in climber.escalate(now) { announce(edit feed, now, name, :escalated(stage)) }
 }
 
@@ -335,6 +363,15 @@ spec fn Station.is_answered_by(self, call: Packet, now: Moment) -> Bool {
   @climbers.get(call.name) is some(climber) and climber.is_answered_by(call, now)
 }
 
+// The announcement of the rest that a call begins, if any.
+spec fn Station.rest_begun(self, call: Packet, now: Moment) -> [Announcement] {
+  climber = @climbers.get(call.name) else return []
+  challenge = climber.challenge else return []
+  seconds = climber.rest_for(call)
+  if not climber.is_answered_by(call, now) or seconds == 0 { return [] }
+  [Announcement { at: now, name: call.name, event: :resting(challenge.issued + 1s * seconds) }]
+}
+
 pub fn Station.receive_answer(edit self, call: Packet, sender: net.Peer, now: Moment) {
   // No call moves anyone's emergency, but the correct answer to their own current challenge.
   claim every name: Name {
@@ -345,11 +382,7 @@ pub fn Station.receive_answer(edit self, call: Packet, sender: net.Peer, now: Mo
   // That answer always counts, and uses up the challenge.
   claim if (old @climbers).get(call.name) is some(before) and before.is_answered_by(call, now) {
     @climbers.get(call.name) is some(after)
-      and after.stage is :ok
-      and after.challenge is none
-      and before.challenge is some(challenge)
-      and after.due == challenge.issued + before.interval
-      and after.has_terms_of(before)
+      and after.has_answered(before, call)
       and @contacts.get(call.name) == Contact { address: sender }
   }
 
@@ -357,10 +390,11 @@ pub fn Station.receive_answer(edit self, call: Packet, sender: net.Peer, now: Mo
   claim if (old @climbers).get(call.name) is some(before)
       and before.stage is :ok
       and now < before.due + before.interval / 2
-      and call.kind is :answer
+      and call.kind is :answer | :request(_)
       and before.challenge?.nonce == call.nonce
       and before.has_signed(call) {
-    (old self).is_answered_by(call, now) and @feed.history == old @feed.history
+    (old self).is_answered_by(call, now)
+      and @feed.history == old @feed.history + (old self).rest_begun(call, now)
   }
 
   // A call that doesn't count does only what time would have done without it. It can't end an
@@ -374,17 +408,20 @@ pub fn Station.receive_answer(edit self, call: Packet, sender: net.Peer, now: Mo
   claim @changes_only(call.name, since: old self)
 
   // The steps that had come due are announced first. A recovery follows exactly when the answer
-  // counted and the climber was missing.
+  // counted and the climber was missing, and then comes any rest that it began.
   spec has_recovered =
     (old self).is_answered_by(call, now) and (old @climbers)[call.name].as_of(now).stage is not :ok
+  spec recovery = if has_recovered {
+    [Announcement { at: now, name: call.name, event: :recovered }]
+  } else {
+    []
+  }
+
   claim @feed.history
     == old @feed.history
       + (old self).steps_due(call.name, now)
-      + if has_recovered {
-        [Announcement { at: now, name: call.name, event: :recovered }]
-      } else {
-        []
-      }
+      + recovery
+      + (old self).rest_begun(call, now)
 
   edit climber = @climbers.get(call.name) else return
 
@@ -396,6 +433,9 @@ pub fn Station.receive_answer(edit self, call: Packet, sender: net.Peer, now: Mo
   @contacts[call.name] = Contact { address: sender }
   mark_unsaved(edit @unsaved, call.name)
   if was_missing { announce(edit @feed, now, call.name, :recovered) }
+  if climber.resting_until() is some(until) {
+    announce(edit @feed, now, call.name, :resting(until))
+  }
 }
 
 // A current challenge goes out at once, and again after a tenth of an interval, or a minute if

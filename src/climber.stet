@@ -196,6 +196,13 @@ pub fn Climber.challenge_packet(self, name: Name, challenge: Challenge) -> Packe
   packet.signed(:challenge, challenge.nonce, name, @secret)
 }
 
+pub fn Climber.grant_packet(self, name: Name, grant: Grant) -> Packet {
+  claim result.kind == :grant(grant.seconds) and result.nonce == grant.nonce and result.name == name
+  claim @has_signed(result)
+
+  packet.signed(:grant(grant.seconds), grant.nonce, name, @secret)
+}
+
 pub fn Climber.has_signed(self, call: Packet) -> Bool { call.is_signed_with(@secret) }
 
 pub spec fn Climber.is_answered_by(self, call: Packet, now: Moment) -> Bool {

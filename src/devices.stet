@@ -1,13 +1,13 @@
-// The UDP side: one task takes the devices' calls, and another sends them their challenges.
+// The UDP side: one task takes the devices' calls, and others send them challenges and grants.
 import net
 import tasks
-import ./packet
+import ./packet { Packet }
 import ./station { Base }
 import ./steady_clock
 
 const send_gap = 100ms
 
-// A reply to a hello is dropped if the link is this backed up, so that answers are still read.
+// A reply to a call is dropped if the link is this backed up, so that answers are still read.
 const max_reply_wait = 5ms
 
 pub fn keep_receiving(socket: net.Socket) {
@@ -29,17 +29,24 @@ pub fn keep_receiving(socket: net.Socket) {
   }
 }
 
-// Only a signed hello gets a reply, so a stranger learns nothing.
+// Only a signed call gets a reply, so a stranger learns nothing.
 fn handle_datagram(socket: net.Socket, bytes: [u8], sender: net.Peer) {
   call = packet.parse(bytes) else return
   match call.kind {
-    :hello => {
-      challenge = Base.reply_to_hello(call, steady_clock.now()) else return
-      _ = tasks.limit_waits(max_reply_wait, () => Udp.reply(socket, sender, challenge.bytes()))
+    :hello => if Base.reply_to_hello(call, steady_clock.now()) is some(challenge) {
+      reply(socket, sender, challenge)
     }
-    :answer | :request(_) => Base.receive_answer(call, sender, steady_clock.now())
+    :answer => Base.receive_answer(call, sender, steady_clock.now())
+    :request(_) => match Base.repeat_grant(call, steady_clock.now()) {
+      some(grant) => reply(socket, sender, grant)
+      none => Base.receive_answer(call, sender, steady_clock.now())
+    }
     :challenge | :grant(_) | :wake => {}
   }
+}
+
+fn reply(socket: net.Socket, sender: net.Peer, sent: Packet) {
+  _ = tasks.limit_waits(max_reply_wait, () => Udp.reply(socket, sender, sent.bytes()))
 }
 
 // A send that fails is like one that's lost, and is made good by the next resend.
@@ -47,6 +54,16 @@ pub fn keep_sending(socket: net.Socket) {
   while tasks.sleep(send_gap) is :woke {
     for (address, challenge) in Base.challenges_to_send(steady_clock.now()) {
       _ = Udp.reply(socket, address, challenge.bytes())
+      if not tasks.yield_now() { return }
+    }
+  }
+}
+
+// Each grant is sent once. If it's lost, the device repeats its request.
+pub fn keep_confirming(socket: net.Socket) {
+  while station.saved.wait_until(() => Base.has_grants_to_send()) {
+    for (address, grant) in Base.grants_to_send(steady_clock.now()) {
+      _ = Udp.reply(socket, address, grant.bytes())
       if not tasks.yield_now() { return }
     }
   }

@@ -48,6 +48,7 @@ fn monitor(socket: net.Socket) {
     alarms.keep_ticking,
     () => devices.keep_receiving(socket),
     () => devices.keep_sending(socket),
+    () => devices.keep_confirming(socket),
   )
 }
 

@@ -1,6 +1,6 @@
 // Rests, on the whole server. Times count from the registration, as in `at(3)`.
 import time
-import server/scenarios { checkpoint, kill, move_clock, power_loss, start, wait }
+import server/scenarios { checkpoint, kill, move_clock, power_loss, set_disk_fault, start, wait }
 import ./packet { Nonce, Packet }
 import ./scenes {
   ask, call, events_in, exchange, hello, log_in, news, secret, send, signed, watch, with_server,
@@ -35,8 +35,21 @@ fn nonce_for(name: Str) -> Nonce {
   (call("asker", hello(name)) else panic("{name} got no challenge")).nonce
 }
 
-fn request(name: Str, nonce: Nonce, seconds: u32) -> Packet? {
-  call(name, signed(:request(seconds), nonce, name))
+// Returns the seconds in a grant, after checking the rest of it.
+fn seconds_in(reply: Packet?, name: Str, nonce: Nonce) -> u32? {
+  grant = try reply
+  :grant(seconds) = grant.kind else panic("the reply isn't a grant")
+  expect grant.bytes() == signed(:grant(seconds), nonce, name)
+  seconds
+}
+
+// Asks for a rest from the climber's own device, and returns the seconds granted.
+fn request(name: Str, nonce: Nonce, seconds: u32) -> u32? {
+  var reply = call(name, signed(:request(seconds), nonce, name))
+
+  // The challenge may have been sent again before the request arrived.
+  while reply?.bytes() == signed(:challenge, nonce, name) { reply = call(name, []) }
+  seconds_in(reply, name, nonce)
 }
 
 // Nothing is heard before that time, and just this event within a tick or so of it.
@@ -49,7 +62,7 @@ fn expect_event(event: Str, moment: Duration) {
 
 test "a rest is announced and listed, has no challenge, and is followed by the usual steps" {
   with_server(() => {
-    _ = request("ann", set_out("ann", 1, allowance: 60), 3)
+    expect request("ann", set_out("ann", 1, allowance: 60), 3) == 3
     expect exchange("desk", "") == "event ann resting {at(0)} {at(3)}\n"
     expect ask("status") == "climber ann resting 1 {at(5)} {at(3)}\nok\n"
     expect watch("second") == "climber ann resting 1 {at(5)} {at(3)}\nok\n"
@@ -69,7 +82,7 @@ test "a rest counts from its challenge, and a new allowance doesn't affect it" {
     nonce = set_out("bob", 2, allowance: 4)
     expect_event("bob overdue", 1s)
     wait_until(1.5s)
-    _ = request("bob", nonce, 4_294_967_295)
+    expect request("bob", nonce, 4_294_967_295) == 4
     expect news("desk") == ["bob recovered", "bob resting"]
     wait_until(2s)
     expect ask("allow bob {each(0, 60)}") == "ok\n"
@@ -97,9 +110,129 @@ fn expect_challenge(name: Str, moment: Duration) {
   expect challenge?.kind is some(:challenge) and Clock.now() >= origin() + moment
 }
 
+test "a request for no more than the interval, or beyond the allowance, is a plain answer" {
+  with_server(() => {
+    first = set_out("cy", 2, allowance: 0)
+    expect request("cy", first, 600) == 0 and request("cy", first, 600) == 0
+    expect_challenge("cy", 2s)
+    expect request("cy", first, 600) is none
+
+    expect send("office", "allow cy 2\n") == "ok\n"
+    expect request("cy", nonce_for("cy"), 600) == 0
+    expect_challenge("cy", 4s)
+    expect news("desk") == []
+  })
+}
+
+test "a repeat gets the same grant at its own address, and changes nothing" {
+  with_server(() => {
+    nonce = set_out("ann", 2, allowance: 60)
+    expect request("ann", nonce, 30) == 30
+    for seconds in [30, 60, 0] {
+      reply = call("relay", signed(:request(u32(seconds)), nonce, "ann"))
+      expect seconds_in(reply, "ann", nonce) == 30
+    }
+
+    var forged = signed(:request(30), nonce, "ann")
+    forged[24] = 60
+    other_nonce = signed(:request(30), List.filled(16, u8(0)), "ann")
+    for bytes in [
+      forged,
+      other_nonce,
+      signed(:answer, nonce, "ann"),
+      signed(:grant(30), nonce, "ann"),
+    ] {
+      expect call("relay", bytes) is none
+    }
+
+    expect news("desk") == ["ann resting"]
+    expect_challenge("ann", 30s)
+    expect call("relay", signed(:request(30), nonce, "ann")) is none
+  })
+}
+
+test "no grant is sent until it's on disk" {
+  with_server(() => {
+    nonce = set_out("gus", 2, allowance: 60)
+    set_disk_fault(each(:full, :error))
+    expect request("gus", nonce, 30) is none
+    expect news("desk") == ["gus resting"]
+    expect call("relay", signed(:request(30), nonce, "gus")) is none
+    expect call("gus", [], limit: 2s) is none
+
+    wait_until(3s)
+    set_disk_fault(:ok)
+    expect seconds_in(call("gus", [], limit: 1.2s), "gus", nonce) == 30
+    expect call("gus", [], limit: 5s) is none and call("relay", []) is none
+    power_loss()
+    start([])
+    expect ask("status") == "climber gus resting 2 {at(35)} {at(30)}\nok\n"
+  })
+}
+
+test "a grant that's on disk is repeated while a later change can't be saved" {
+  with_server(() => {
+    nonce = set_out("ann", 2, allowance: 60)
+    expect request("ann", nonce, 30) == 30
+    set_disk_fault(:full)
+    expect ask("allow ann 0") == "unsaved\n"
+    expect request("ann", nonce, 30) == 30
+  })
+}
+
+test "a grant isn't sent if its rest ran out before it was saved" {
+  with_server(() => {
+    nonce = set_out("ann", 10, allowance: 60)
+    set_disk_fault(:full)
+    expect request("ann", nonce, 20) is none
+    expect_challenge("ann", 20s)
+    set_disk_fault(:ok)
+    for _ in 0..5 { expect call("ann", [], limit: 2s)?.kind is some(:challenge) }
+  })
+}
+
+test "a grant outlasts a crash, even one of 0 seconds" {
+  with_server(() => {
+    granted = each(u32(0), u32(30))
+    nonce = set_out("ann", 10, allowance: granted)
+    expect request("ann", nonce, 30) == granted
+    kill()
+    start([])
+    expect request("ann", nonce, 30) == granted
+  })
+}
+
+test "a grant whose sync failed before a crash is only confirmed if it would outlast a power cut" {
+  with_server(() => {
+    nonce = set_out("ann", 10, allowance: 600)
+    set_disk_fault(each(:error, :slow(5s)))
+    expect request("ann", nonce, 600) is none
+    kill()
+    set_disk_fault(:ok)
+    start([])
+    granted = request("ann", nonce, 600)
+    power_loss()
+    start([])
+    expect granted is none or ask("status").starts_with("climber ann resting ")
+  })
+}
+
+test "whatever fails, a rest that was granted is kept" {
+  with_server(() => {
+    nonce = set_out("ann", 10, allowance: 86_400)
+    reply = simulate(() => call("ann", signed(:request(86_400), nonce, "ann"), limit: 2s))
+    power_loss()
+    start([])
+    if reply?.kind is some(:grant(_)) {
+      expect seconds_in(reply, "ann", nonce) == 86_400
+      expect events_in(ask("history")) == ["ann resting"]
+    }
+  })
+}
+
 test "a restart announces a rest that's still running, and only the steps after one that isn't" {
   with_server(() => {
-    _ = request("ann", set_out("ann", 10, allowance: 60), 60)
+    expect request("ann", set_out("ann", 10, allowance: 60), 60) == 60
     (downtime, line, events) = each(
       (50s, "resting 10 {at(85)} {at(60)}", List<Text>() + ["ann resting"]),
       (61s, "ok 10 {at(85)}", List<Text>()),

@@ -4,7 +4,7 @@ must only panic explicitly
 
 import net
 import tasks
-import ./climber { Climber, Record, Stage }
+import ./climber { Climber, Grant, Record, Stage }
 import ./feed { Announcement, Batch, Event, Feed, steps }
 import ./packet { Packet }
 import ./terms { Allowance, Interval, Name, Secret }
@@ -29,6 +29,9 @@ pub locked port Base = Station {
   reply_to_hello,
   receive_answer,
   challenges_to_send,
+  repeat_grant,
+  has_grants_to_send,
+  grants_to_send,
   next_announcement,
   announcements_from,
   has_unsaved_changes,
@@ -47,6 +50,8 @@ pub type Station {
   contacts: Map<Name, Contact> = Map(),
   feed: Feed = Feed(max_announcements),
   unsaved: Set<Name> = Set(),
+  unsaved_grants: Set<Name> = Set(),  // A grant that's on disk stays so, whatever else is unsaved.
+  unsent_grants: Set<Name> = Set(),   // These have reached the disk, and their devices are waiting.
   is_stopped: Bool = false,
 }
   claim every name, _ in @contacts { @climbers.has(name) }
@@ -74,6 +79,17 @@ pub type Station {
     every name: Name {
       @unsaved.has(name)
         or (not (old @unsaved).has(name) and @record_of(name) == (old self).record_of(name))
+    }
+  }
+
+  // In the same way, a new grant is unsaved until `mark_saved`, and one that's saved stays saved.
+  claim every method except [mark_saved] {
+    every name, climber in @climbers {
+      if climber.grant is not none {
+        @unsaved_grants.has(name)
+          == ((old @unsaved_grants).has(name)
+            or not @has_grant_in(name, (old self).record_of(name)))
+      }
     }
   }
 
@@ -403,6 +419,7 @@ pub fn Station.receive_answer(edit self, call: Packet, sender: net.Peer, now: Mo
     @climbers.get(call.name) == (old @climbers).get(call.name)?.as_of(now)
       and identical(@contacts, old @contacts)
       and identical(@unsaved, old @unsaved)
+      and identical(@unsaved_grants, old @unsaved_grants)
   }
 
   claim @changes_only(call.name, since: old self)
@@ -432,6 +449,7 @@ pub fn Station.receive_answer(edit self, call: Packet, sender: net.Peer, now: Mo
 
   @contacts[call.name] = Contact { address: sender }
   mark_unsaved(edit @unsaved, call.name)
+  if climber.grant is not none { @unsaved_grants.add(call.name) }
   if was_missing { announce(edit @feed, now, call.name, :recovered) }
   if climber.resting_until() is some(until) {
     announce(edit @feed, now, call.name, :resting(until))
@@ -491,6 +509,66 @@ pub fn Station.challenges_to_send(edit self, now: Moment) -> List<(net.Peer, Pac
   outgoing
 }
 
+// ## Grants
+
+// A device may be told of its grant from when that's on disk until the next check falls due.
+fn Station.confirmed_grant(self, name: Name, now: Moment) -> Grant? {
+  claim match @climbers.get(name) {
+    some(climber) if now < climber.due and not @unsaved_grants.has(name) => result == climber.grant
+    else => result is none
+  }
+
+  climber = try @climbers.get(name)
+  if now >= climber.due or @unsaved_grants.has(name) { none } else { climber.grant }
+}
+
+spec fn Station.is_confirmation(self, sent: Packet, now: Moment) -> Bool {
+  @climbers.get(sent.name) is some(climber)
+    and @confirmed_grant(sent.name, now) is some(grant)
+    and sent.kind == :grant(grant.seconds)
+    and sent.nonce == grant.nonce
+    and climber.has_signed(sent)
+}
+
+// A request can be replayed, so a repeat changes nothing, whatever seconds it asks for.
+pub fn Station.repeat_grant(self, request: Packet, now: Moment) -> Packet? {
+  claim (result is not none)
+    == (@climbers.get(request.name) is some(climber)
+      and climber.has_signed(request)
+      and @confirmed_grant(request.name, now)?.nonce == request.nonce)
+  claim if result is some(reply) { reply.name == request.name and @is_confirmation(reply, now) }
+
+  grant = try @confirmed_grant(request.name, now)
+  climber = try @climbers.get(request.name)
+  if request.nonce != grant.nonce or not climber.has_signed(request) { return none }
+  climber.grant_packet(request.name, grant)
+}
+
+pub fn Station.has_grants_to_send(self) -> Bool { not @unsent_grants.is_empty() }
+
+// Returns the grants that have reached the disk since the last call.
+pub fn Station.grants_to_send(edit self, now: Moment) -> List<(net.Peer, Packet)> {
+  claim identical(self, Station { ..old self, unsent_grants: Set() })
+
+  // Only confirmed grants are sent, each to where its request came from, and none is left out.
+  claim every (address, sent) in result {
+    @is_confirmation(sent, now) and @contacts.get(sent.name)?.address == address
+  }
+
+  claim every name in old @unsent_grants {
+    if @confirmed_grant(name, now) is not none and @contacts.has(name) {
+      any (_, sent) in result { sent.name == name }
+    }
+  }
+
+  replace(edit @unsent_grants, Set()).filter_map(name => {
+    grant = try @confirmed_grant(name, now)
+    climber = try @climbers.get(name)
+    contact = try @contacts.get(name)
+    (contact.address, climber.grant_packet(name, grant))
+  })
+}
+
 // ## Announcements
 
 fn announce(edit feed: Feed, at: Moment, name: Name, event: Event) {
@@ -522,6 +600,11 @@ fn mark_unsaved(edit unsaved: Set<Name>, name: Name) {
 
 fn Station.record_of(self, name: Name) -> Record? { @climbers.get(name)?.record() }
 
+// Whether a record has the climber's present grant, and the time that it lasts until.
+fn Station.has_grant_in(self, name: Name, record: Record?) -> Bool {
+  @climbers.get(name)?.grant == record?.grant and @climbers.get(name)?.due == record?.due
+}
+
 pub fn Station.has_unsaved_changes(self) -> Bool { not @unsaved.is_empty() }
 
 pub fn Station.is_saved(self, name: Name) -> Bool { not @unsaved.has(name) }
@@ -543,8 +626,23 @@ pub fn Station.mark_saved(edit self, changes: [Change]) {
       == ((old self).is_saved(name) or changes.has(Change { name, record: @record_of(name) }))
   }
 
+  // A grant is saved by any change that holds it, and is then ready to send.
+  claim every name: Name {
+    if (old @unsaved_grants).has(name)
+        and changes.any(change => change.name == name and @has_grant_in(name, change.record)) {
+      not @unsaved_grants.has(name) and @unsent_grants.has(name)
+    } else {
+      @unsaved_grants.has(name) == (old @unsaved_grants).has(name)
+        and @unsent_grants.has(name) == (old @unsent_grants).has(name)
+    }
+  }
+
   for change in changes {
     if @record_of(change.name) == change.record { @unsaved.swap_remove(change.name) }
+    if @unsaved_grants.has(change.name) and @has_grant_in(change.name, change.record) {
+      @unsaved_grants.swap_remove(change.name)
+      @unsent_grants.add(change.name)
+    }
   }
 
   saved.wake_all()

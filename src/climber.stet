@@ -287,3 +287,30 @@ pub fn Climber.accept_answer(edit self, call: Packet, now: Moment) -> Bool {
 
   true
 }
+
+// ## Ending a rest early
+
+// The nonce is the one that began this rest, so a call from an earlier rest can't end it.
+pub fn Climber.is_woken_by(self, call: Packet) -> Bool {
+  claim result
+    == (call.kind is :wake
+      and @grant is some(grant)
+      and grant.nonce == call.nonce
+      and call.is_signed_with(@secret))
+
+  call.kind is :wake and @grant?.nonce == call.nonce and @has_signed(call)
+}
+
+// Returns false if there's no rest to end. This isn't a sign of life, so a check is due at once.
+pub fn Climber.end_rest(edit self, now: Moment) -> Bool {
+  claim result == (old @stage is :resting and now < old @due)
+  claim self
+    == if result { Climber { ..old self, stage: :ok, due: now, grant: none } } else { old self }
+
+  // Once a rest has run out, ending it now would put off the steps.
+  if @stage is not :resting or now >= @due { return false }
+  @stage = :ok
+  @due = now
+  @grant = none
+  true
+}

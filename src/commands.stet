@@ -10,6 +10,7 @@ pub type Command =
   | remove(name: Name)
   | allow(name: Name, allowance: Allowance)
   | show_allowance(name: Name)
+  | wake(name: Name)
   | status
   | history
   | watch
@@ -36,6 +37,7 @@ pub fn parse(line: [u8]) -> Command fails Mistake {
       terms.parse_allowance(allowance) else fail :bad_allowance,
     )
     ["allow", name] => :show_allowance(terms.parse_name(name) else fail :bad_name)
+    ["wake", name] => :wake(terms.parse_name(name) else fail :bad_name)
     ["status"] => :status
     ["history"] => :history
     ["watch"] => :watch

@@ -68,6 +68,7 @@ fn run(edit connection: listener.Connection, command: Command) {
     Base.remove,
     Base.allow,
     Base.allowance_of,
+    Base.wake,
     Base.standings,
     Base.next_announcement,
     Base.announcements_from,
@@ -89,6 +90,7 @@ fn run(edit connection: listener.Connection, command: Command) {
       some(seconds) => "allowance {seconds}\nok\n"
       none => "error unknown_name\n"
     })
+    :wake(name) => connection.send(reply_to_change(name, Base.wake(name, steady_clock.now())))
     :status => send_standings(edit connection, Base.standings())
     :history => send_history(edit connection)
     :watch => watch(edit connection)

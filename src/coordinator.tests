@@ -88,6 +88,7 @@ test "nothing runs without a login" {
       "register bo 60 {secret}",
       "allow ann 5",
       "allow ann",
+      "wake ann",
       "status",
       "history",
       "watch",
@@ -102,6 +103,8 @@ test "a bad argument is named, and a line that isn't a command closes the connec
   with_server(() => {
     log_in("desk")
     expect send("desk", "register Ann 60 {secret}\n") == "error bad_name\n"
+    expect send("desk", "wake Ann\n") == "error bad_name\n"
+    expect send("desk", "wake zed\n") == "error unknown_name\n"
     expect send("desk", "register ann 0 {secret}\n") == "error bad_interval\n"
     expect send("desk", "register ann 60 abcd\n") == "error bad_secret\n"
 

@@ -41,7 +41,8 @@ fn handle_datagram(socket: net.Socket, bytes: [u8], sender: net.Peer) {
       some(grant) => reply(socket, sender, grant)
       none => Base.receive_answer(call, sender, steady_clock.now())
     }
-    :challenge | :grant(_) | :wake => {}
+    :wake => Base.receive_wake(call, steady_clock.now())
+    :challenge | :grant(_) => {}
   }
 }
 

@@ -20,13 +20,19 @@ import ./station { Base, Station }
 import ./steady_clock { Time }
 
 // Only the station's methods issue challenges, and they claim that the nonces are random.
-claim never uses Climber.issue_challenge except [Station.register, Station.tick]
+claim never uses Climber.issue_challenge except [
+  Station.register,
+  Station.tick,
+  Station.wake,
+  Station.receive_wake,
+]
 
 // Only a coordinator's connection changes or looks up climbers.
 claim never uses Base.register except [coordinator.handle_connection]
 claim never uses Base.remove except [coordinator.handle_connection]
 claim never uses Base.allow except [coordinator.handle_connection]
 claim never uses Base.allowance_of except [coordinator.handle_connection]
+claim never uses Base.wake except [coordinator.handle_connection]
 claim never uses Base.standings except [coordinator.handle_connection]
 
 const max_shutdown_wait = 10s

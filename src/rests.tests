@@ -1,6 +1,9 @@
 // Rests, on the whole server. Times count from the registration, as in `at(3)`.
+import tasks
 import time
-import server/scenarios { checkpoint, kill, move_clock, power_loss, set_disk_fault, start, wait }
+import server/scenarios {
+  checkpoint, close, kill, move_clock, power_loss, set_disk_fault, start, wait,
+}
 import ./packet { Nonce, Packet }
 import ./scenes {
   ask, call, events_in, exchange, hello, log_in, news, secret, send, signed, watch, with_server,
@@ -17,7 +20,7 @@ fn at(seconds: Int) -> Text { time.Timestamp.of(origin() + 1s * seconds).format_
 
 fn wait_until(moment: Duration) {
   expect Clock.now() <= origin() + moment
-  wait(origin() + moment - Clock.now())
+  wait(origin() + moment - Clock.now() + 1ms)  // A wait is rounded down to a millisecond.
 }
 
 // Registers a climber while the desk watches, and returns their first challenge's nonce.
@@ -268,6 +271,146 @@ test "setting the clock back doesn't lengthen a rest, whose end is shown as the 
     expect ask("status") == "climber ann resting 10 {at(85 - 3600)} {at(60 - 3600)}\nok\n"
     expect ask("history").ends_with(" resting {at(-3600)} {at(60 - 3600)}\nok\n")
     wait(2s)
+    expect news("desk") == ["ann resting", "ann rest_over"]
+  })
+}
+
+// ## Ending a rest early
+
+test "a device ends its rest, and no call from that one touches the next" {
+  with_server(() => {
+    name = "e".repeat(32)
+    first = set_out(name, 2, allowance: 60)
+    for seconds in [30, 30, 60] { expect request(name, first, u32(seconds)) == 30 }
+    expect news("desk") == ["{name} resting"]
+
+    wait_until(1s)
+    challenge = call(name, signed(:wake, first, name), limit: 300ms) else panic("no challenge came")
+    expect challenge.kind is :challenge and challenge.nonce != first
+    expect request(name, challenge.nonce, 30) == 30
+    expect exchange("desk", "")
+      == "event {name} rest_over {at(1)}\nevent {name} resting {at(1)} {at(31)}\n"
+
+    expect request(name, first, 30) is none and call(name, signed(:wake, first, name)) is none
+    expect_event("{name} rest_over", 31s)
+  })
+}
+
+test "a coordinator ends a rest after a crash, and the steps count from then" {
+  with_server(() => {
+    nonce = set_out("flo", 2, allowance: 60)
+    expect request("flo", nonce, 30) == 30
+    restart()
+    expect ask("status") == "climber flo resting 2 {at(35)} {at(30)}\nok\n"
+    expect events_in(ask("history")) == ["flo resting"]
+    expect ask("allow flo") == "allowance 60\nok\n"
+    expect request("flo", nonce, 30) == 30
+
+    wait_until(10s)
+    expect send("office", "wake flo\n") == "ok\n"
+    expect news("desk") == ["flo rest_over"]
+    expect request("flo", nonce, 30) is none
+    expect_event("flo overdue", 11s)
+    expect ask("wake flo") == "error not_resting\n"
+    expect_event("flo warning", 13s)
+    expect_event("flo emergency", 15s)
+  })
+}
+
+// The power fails, and the desk and the office connect again.
+fn restart() {
+  power_loss()
+  set_disk_fault(:ok)
+  for connection in ["desk", "office"] { close(connection) }
+  start([])
+  _ = watch("desk")
+  log_in("office")
+}
+
+test "a device ends its rest after a crash, and that outlasts the next" {
+  with_server(() => {
+    nonce = set_out("ann", 10, allowance: 60)
+    expect request("ann", nonce, 60) == 60
+    restart()
+    wait_until(10s)
+    expect call("ann", signed(:wake, nonce, "ann")) is none
+    expect news("desk") == ["ann rest_over"]
+    restart()
+    expect ask("status") == "climber ann ok 10 {at(35)}\nok\n"
+    expect request("ann", nonce, 60) is none
+  })
+}
+
+test "a wake that's forged, or isn't for a rest, does nothing" {
+  with_server(() => {
+    first = set_out("ann", 10, allowance: 60)
+    expect call("ann", signed(:wake, first, "ann")) is none
+    expect request("ann", first, 5) == 0
+    expect call("ann", signed(:wake, first, "ann")) is none
+    expect ask("wake ann") == "error not_resting\n"
+    expect_challenge("ann", 10s)
+
+    second = nonce_for("ann")
+    expect request("ann", second, 20) == 20
+    var forged = signed(:answer, second, "ann")
+    forged[4] = 'W'
+    expect call("ann", forged) is none
+    expect news("desk") == ["ann resting"]
+
+    expect_event("ann rest_over", 30s)
+    wait_until(34s)
+    _ = call("ann", signed(:wake, second, "ann"))
+    expect_event("ann overdue", 35s)
+  })
+}
+
+test "a wake doesn't divert the challenges" {
+  with_server(() => {
+    nonce = set_out("ann", 10, allowance: 60)
+    expect request("ann", nonce, 60) == 60
+    expect call("relay", signed(:wake, nonce, "ann"), limit: 1s) is none
+    expect call("ann", [])?.kind is some(:challenge)
+  })
+}
+
+test "a device that gives up on its grant isn't sent it later" {
+  with_server(() => {
+    nonce = set_out("ann", 10, allowance: 60)
+    set_disk_fault(each(:full, :slow(1s)))
+    expect request("ann", nonce, 60) is none
+    _ = call("ann", signed(:wake, nonce, "ann"))
+    set_disk_fault(:ok)
+    for _ in 0..5 { expect call("ann", [], limit: 2s)?.kind is some(:challenge) }
+    expect news("desk").first_items(2) == ["ann resting", "ann rest_over"]
+  })
+}
+
+test "an early ending that isn't saved says so, and a crash brings the rest back" {
+  with_server(() => {
+    expect request("ann", set_out("ann", 60, allowance: 90), 90) == 90
+    set_disk_fault(:full)
+    expect ask("wake ann") == "unsaved\n"
+    expect news("desk") == ["ann resting", "ann rest_over"]
+    restart()
+    expect ask("status") == "climber ann resting 60 {at(240)} {at(90)}\nok\n"
+  })
+}
+
+test "when two coordinators and a device end one rest at once, it ends once" {
+  with_server(() => {
+    nonce = set_out("ann", 10, allowance: 60)
+    expect request("ann", nonce, 60) == 60
+    log_in("second")
+    (first, second, _) = simulate(
+      only: [],
+      () => tasks.all(
+        () => send("office", "wake ann\n"),
+        () => send("second", "wake ann\n"),
+        () => call("relay", signed(:wake, nonce, "ann")),
+      ),
+    )
+    replies = [first, second].sorted()
+    expect replies[0] == "error not_resting\n" and replies[1] is "ok\n" | "error not_resting\n"
     expect news("desk") == ["ann resting", "ann rest_over"]
   })
 }

@@ -24,10 +24,12 @@ pub locked port Base = Station {
   remove,
   allow,
   allowance_of,
+  wake,
   standings,
   tick,
   reply_to_hello,
   receive_answer,
+  receive_wake,
   challenges_to_send,
   repeat_grant,
   has_grants_to_send,
@@ -60,8 +62,8 @@ pub type Station {
   // The announcements never leave a coordinator with the wrong idea of a climber's stage.
   claim every name, climber in @climbers { @feed.stage_told(name) == climber.stage }
 
-  // These four each claim just what they announce, and nothing else announces anything.
-  claim every method except [register, remove, tick, receive_answer] {
+  // These each claim just what they announce, and nothing else announces anything.
+  claim every method except [register, remove, wake, tick, receive_answer, receive_wake] {
     @feed.history == old @feed.history
   }
 
@@ -93,10 +95,21 @@ pub type Station {
     }
   }
 
-  // Nothing but a removal or an answer can forget a climber or move their deadlines. `allow` claims
-  // to change just the allowance.
-  claim every method except [remove, allow, receive_answer] {
+  // Nothing but a removal, an answer or ending a rest can forget a climber or move their deadlines.
+  // `allow` claims to change just the allowance.
+  claim every method except [remove, allow, wake, receive_answer, receive_wake] {
     every name, climber in old @climbers { @record_of(name) == climber.record() }
+  }
+
+  // Nothing but an answer puts off anyone's deadlines, or starts a rest.
+  claim every method except [receive_answer] {
+    every name, after in @climbers {
+      match (old @climbers).get(name) {
+        some(before) =>
+          after.due <= before.due and (after.stage is not :resting or before.stage is :resting)
+        none => after.stage is :ok
+      }
+    }
   }
 
 // The rests that are still running and the steps that have come due are announced, even those that
@@ -151,7 +164,7 @@ spec fn Station.changes_only(self, name: Name, since: Station) -> Bool {
   }
 }
 
-pub type Refusal = name_taken | full | unknown_name
+pub type Refusal = name_taken | full | unknown_name | not_resting
 
 // What a coordinator is shown of a climber.
 pub data Standing {
@@ -249,6 +262,49 @@ pub fn Station.allow(edit self, name: Name, allowance: Allowance) -> Refusal? {
 }
 
 pub fn Station.allowance_of(self, name: Name) -> Allowance? { @climbers.get(name)?.allowance }
+
+spec fn Station.is_resting(self, name: Name, now: Moment) -> Bool {
+  @climbers.get(name) is some(climber) and climber.stage is :resting and now < climber.due
+}
+
+// The climber's rest has ended and been announced, and a check is due, with its challenge.
+spec fn Station.has_woken(self, name: Name, now: Moment, since: Station) -> Bool {
+  since.climbers.get(name) is some(before)
+    and @climbers.get(name) is some(after)
+    and after.record() == Record { ..before.record(), due: now, grant: none }
+    and after.stage is :ok
+    and after.challenge?.issued == now
+    and @feed.history == since.feed.history + [Announcement { at: now, name, event: :rest_over }]
+    and @changes_only(name, since)
+    and identical(@contacts, since.contacts)
+}
+
+pub fn Station.wake(edit self, name: Name, now: Moment) -> Refusal? {
+  claim if (old self).is_resting(name, now) {
+    result is none and @has_woken(name, now, since: old self)
+  } else if (old @climbers).has(name) {
+    result is some(:not_resting) and identical(self, old self)
+  } else {
+    result is some(:unknown_name) and identical(self, old self)
+  }
+
+  edit climber = @climbers.get(name) else return :unknown_name
+  if end_rest(edit climber, edit @feed, edit @unsaved, name, now) { none } else { :not_resting }
+}
+
+fn end_rest(
+  edit climber: Climber,
+  edit feed: Feed,
+  edit unsaved: Set<Name>,
+  name: Name,
+  now: Moment,
+) -> Bool {
+  if not climber.end_rest(now) { return false }
+  climber.issue_challenge(packet.random_nonce(), now)
+  announce(edit feed, now, name, :rest_over)
+  mark_unsaved(edit unsaved, name)
+  true
+}
 
 pub fn Station.standings(self) -> Standings {
   // Everyone is listed once, as they stand.
@@ -453,6 +509,19 @@ pub fn Station.receive_answer(edit self, call: Packet, sender: net.Peer, now: Mo
   if was_missing { announce(edit @feed, now, call.name, :recovered) }
   if climber.resting_until() is some(until) {
     announce(edit @feed, now, call.name, :resting(until))
+  }
+}
+
+pub fn Station.receive_wake(edit self, call: Packet, now: Moment) {
+  claim if (old self).is_resting(call.name, now) and (old @climbers)[call.name].is_woken_by(call) {
+    @has_woken(call.name, now, since: old self)
+  } else {
+    identical(self, old self)
+  }
+
+  edit climber = @climbers.get(call.name) else return
+  if climber.is_woken_by(call) {
+    _ = end_rest(edit climber, edit @feed, edit @unsaved, call.name, now)
   }
 }
 

@@ -1,14 +1,27 @@
 // The whole server against a plain model, which follows README.md and shares no code with it.
 import server/scenarios { close, kill, start, wait }
-import ./scenes { answer_to, ask, call, events_in, hello, news, secret, watch, with_server }
+import ./packet { Kind, Nonce }
+import ./scenes { ask, call, events_in, hello, news, secret, signed, watch, with_server }
 
 with scenarios
 
 type Who = ann | bo
 
-// A device's answer is prepared in one action and sent in another, so it may be fresh, stale or a
-// replay by then.
-type Action = register(Who) | remove(Who) | prepare(Who) | deliver(Who) | pass(Pauses) | crash
+// A device gets its nonce in one action and uses it in another, so its call may be fresh, stale or
+// a replay by then.
+type Action =
+  | register(Who)
+  | remove(Who)
+  | allow(Who, Pauses)
+  | wake(Who)
+  | prepare(Who)
+  | deliver(Who)
+  | request(Who, Pauses)
+  | end_rest(Who)
+  | replay_earlier(Who)  // A request and a wake, with the nonce before the latest.
+  | pass(Pauses)
+  | crash
+
 type Pauses = u8 where 1 <= it <= 5
 type Actions = List<Action> where it.size <= 16
 
@@ -18,11 +31,30 @@ const interval = 120
 const pause = 40
 const stages = ["ok", "overdue", "warning", "emergency"]
 
-data Expected { due: Int, issued: Int? = none, missed: Int = 0, has_answer: Bool = false }
+data Expected {
+  due: Int,
+  issued: Int? = none,
+  missed: Int = 0,
+  has_answer: Bool = false,
+  allowance: Int = 0,
+  is_resting: Bool = false,
+  granted: Int? = none,
+}
+
+fn Expected.stage(self) -> Str {
+  if @is_resting { "resting" } else { stages[@missed] }
+}
+
 data Model { now: Int = 0, climbers: Map<Who, Expected> = Map(), news: List<Text> = [] }
 
 fn Model.catch_up(edit self) {
   for who, edit climber in @climbers {
+    if @now >= climber.due {
+      if climber.is_resting { @news.push("{who.name} rest_over") }
+      climber.is_resting = false
+      climber.granted = none
+    }
+
     while climber.missed < 3 and @now >= climber.due + interval / 2 + interval * climber.missed {
       climber.missed += 1
       @news.push("{who.name} {stages[climber.missed]}")
@@ -36,6 +68,23 @@ fn Model.catch_up(edit self) {
   }
 }
 
+// A plain answer wants no rest, and gets no grant.
+fn Model.answer(edit self, who: Who, wanted: Int?) {
+  edit climber = @climbers.get(who) else return
+  if not climber.has_answer { return }
+  if climber.missed > 0 { @news.push("{who.name} recovered") }
+
+  seconds = min(wanted else 0, climber.allowance)
+  is_resting = seconds > interval
+  if is_resting { @news.push("{who.name} resting") }
+  climber = Expected {
+    due: (climber.issued else panic("it was answered")) + max(seconds, interval),
+    allowance: climber.allowance,
+    is_resting,
+    granted: wanted.map(_ => if is_resting { seconds } else { 0 }),
+  }
+}
+
 fn Model.apply(edit self, action: Action) {
   match action {
     :register(who) => if not @climbers.has(who) {
@@ -46,15 +95,23 @@ fn Model.apply(edit self, action: Action) {
     :prepare(who) => if edit @climbers.get(who) is some(climber) {
       climber.has_answer = climber.issued is not none
     }
-    :deliver(who) => if @climbers.get(who) is some(climber) and climber.has_answer {
-      if climber.missed > 0 { @news.push("{who.name} recovered") }
-      @climbers[who] = Expected { due: (climber.issued else panic("it was answered")) + interval }
+    :deliver(who) => @answer(who, none)
+    :request(who, pauses) => @answer(who, pause * pauses)
+    :allow(who, pauses) => if edit @climbers.get(who) is some(climber) {
+      climber.allowance = pause * pauses
     }
+    :wake(who) | :end_rest(who) => if edit @climbers.get(who) is some(climber) {
+      if climber.is_resting { climber.due = @now }
+    }
+    :replay_earlier(_) => {}
     :pass(pauses) => for _ in 0..pauses {
       @now += pause
       @catch_up()
     }
-    :crash => for _, edit climber in @climbers { climber = Expected { due: climber.due } }
+    :crash => for who, edit climber in @climbers {
+      climber = Expected { ..climber, issued: none, missed: 0, has_answer: false }
+      if climber.is_resting { @news.push("{who.name} resting") }
+    }
   }
 
   @catch_up()
@@ -66,10 +123,11 @@ fn by_climber(events: [Text]) -> List<Text> { events.sorted_by(event => event[0]
 // Each call comes from a new address, so that a challenge that's sent again isn't taken for a
 // reply.
 fn check_against_model(actions: [Action]) {
-  var model = Model {}, answers = Map<Who, List<u8>>()
+  var model = Model {}, nonces = Map<Who, List<Nonce>>()
   _ = watch("desk")
   for at, action in actions {
     var heard = List<Text>()
+    before = copy model.climbers
     model.apply(action)
     match action {
       :register(who) => expect ask("register {who.name} {interval} {secret}") == "ok\n"
@@ -77,9 +135,32 @@ fn check_against_model(actions: [Action]) {
       :prepare(who) => {
         challenge = call("device-{at}", hello(who.name))
         expect (challenge is none) == (model.climbers.get(who)?.issued is none)
-        if challenge is some(sent) { answers[who] = answer_to(sent) }
+        if challenge is some(sent) { _ = nonces.get_or_insert(who, []).push_unique(sent.nonce) }
       }
-      :deliver(who) => if answers.get(who) is some(answer) { _ = call("device-{at}", answer) }
+      :deliver(who) => if nonces.get(who)?.last() is some(nonce) {
+        expect call("device-{at}", signed(:answer, nonce, who.name)) is none
+      }
+      :request(who, pauses) => if nonces.get(who)?.last() is some(nonce) {
+        reply = call("device-{at}", signed(:request(u32(pause * pauses)), nonce, who.name))
+        granted = model.climbers.get(who)?.granted
+        expect reply?.bytes()
+          == granted.map(seconds => signed(:grant(u32(seconds)), nonce, who.name))
+      }
+      :end_rest(who) => if nonces.get(who)?.last() is some(nonce) {
+        expect call("device-{at}", signed(:wake, nonce, who.name)) is none
+      }
+      :replay_earlier(who) => if nonces.get(who)?.last_items(2) is some([earlier, _]) {
+        for kind in [Kind.request(200), Kind.wake] {
+          expect call("device-{at}", signed(kind, earlier, who.name)) is none
+        }
+      }
+      :allow(who, pauses) => expect ask("allow {who.name} {pause * pauses}")
+        == if before.has(who) { "ok\n" } else { "error unknown_name\n" }
+      :wake(who) => expect ask("wake {who.name}") == match before.get(who)?.is_resting {
+        some(true) => "ok\n"
+        some(false) => "error not_resting\n"
+        none => "error unknown_name\n"
+      }
       :pass(pauses) => wait(1s * (pause * pauses))
       :crash => {
         kill()
@@ -92,7 +173,7 @@ fn check_against_model(actions: [Action]) {
 
     expect by_climber(heard + news("desk")) == by_climber(replace(edit model.news, []))
     listed = ask("status").lines().map(line => line.words().list().first_items(3).join(" "))
-    expected = model.climbers.map((who, climber) => "climber {who.name} {stages[climber.missed]}")
+    expected = model.climbers.map((who, climber) => "climber {who.name} {climber.stage()}")
     expect listed == expected.sorted() + ["ok"]
   }
 }
@@ -103,6 +184,46 @@ test "the server announces and lists just what the model does" (actions: Actions
   // Starting with an answer in hand lets a short list reach a replay.
   opening: List<Action> = [:register(:ann), :prepare(:ann)]
   with_server(() => check_against_model(opening + actions))
+}
+
+const second_rest: List<Action> = [
+  :register(:ann),
+  :allow(:ann, 5),
+  :prepare(:ann),
+  :request(:ann, 4),
+  :end_rest(:ann),
+  :prepare(:ann),
+  :request(:ann, 5),
+]
+
+test "the server follows the model from the middle of a second rest" (actions: Actions) {
+  set_time_limit(120s)
+  with_server(() => check_against_model(second_rest + actions))
+}
+
+test "a long night: rests that run out, are repeated, are ended and meet a crash" {
+  with_server(() => check_against_model([
+    :register(:ann),
+    :allow(:ann, 4),
+    :pass(5),
+    :prepare(:ann),
+    :request(:ann, 5),
+    :request(:ann, 1),
+    :crash,
+    :request(:ann, 5),
+    :pass(2),
+    :end_rest(:ann),
+    :prepare(:ann),
+    :request(:ann, 4),
+    :replay_earlier(:ann),
+    :pass(1),
+    :wake(:ann),
+    :request(:ann, 4),
+    :prepare(:ann),
+    :request(:ann, 3),
+    :wake(:ann),
+    :pass(5),
+  ]))
 }
 
 test "a long day: replays, a recovery, a crash in an emergency and a name that's used again" {
@@ -130,6 +251,7 @@ test "a long day: replays, a recovery, a crash in an emergency and a name that's
 }
 
 test "the slowest actions, as many as are generated, stay in step with the model" {
-  opening: List<Action> = [:register(:ann), :pass(4)]
+  first_check: List<Action> = [:register(:ann), :pass(4)]
+  opening = each(first_check, second_rest + [:pass(5), :pass(1)])
   with_server(() => check_against_model(opening + List.filled(16, Action.crash)))
 }

@@ -84,15 +84,18 @@ pub type Station {
     }
   }
 
-  // In the same way, a new grant is unsaved until `mark_saved`, and one that's saved stays saved.
+  // In the same way, a new grant is unsaved until `mark_saved`.
   claim every method except [mark_saved] {
     every name, climber in @climbers {
-      if climber.grant is not none {
-        @unsaved_grants.has(name)
-          == ((old @unsaved_grants).has(name)
-            or not @has_grant_in(name, (old self).record_of(name)))
-      }
+      climber.grant is none
+        or @unsaved_grants.has(name)
+        or (not (old @unsaved_grants).has(name) and @has_grant_in(name, (old self).record_of(name)))
     }
+  }
+
+  // No other change holds back a grant that's on disk.
+  claim every method except [mark_saved, receive_answer] {
+    identical(@unsaved_grants, old @unsaved_grants)
   }
 
   // Nothing but a removal, an answer or ending a rest can forget a climber or move their deadlines.
@@ -127,11 +130,7 @@ pub fn Station.restore(records: [(Name, Record)], now: Moment) -> Station {
       and (climber.stage is :resting) == climber.record().is_resting(now)
       and (climber.stage is :ok | :resting or now >= climber.deadline(climber.stage))
       and result.feed.news_of(name)
-        == if climber.stage is :resting {
-          [Announcement { at: now, name, event: :resting(climber.due) }]
-        } else {
-          steps(now, name, :ok, climber.stage)
-        }
+        == rest_news(now, name, climber) + steps(now, name, :ok, climber.stage)
   }
 
   // No challenge is an old one.
@@ -139,16 +138,54 @@ pub fn Station.restore(records: [(Name, Record)], now: Moment) -> Station {
     if now < climber.due { climber.challenge is none } else { climber.challenge?.issued == now }
   }
 
-  var station = Station {}
-  for (name, record) in records { station.climbers[name] = Climber.restore(record, now) }
-  for name, climber in station.climbers {
-    if climber.resting_until() is some(until) {
-      announce(edit station.feed, now, name, :resting(until))
+  // Their grants came from the disk, so they can be repeated at once.
+  claim result.unsaved_grants.is_empty()
+
+  var climbers = Map<Name, Climber>()
+  for (name, record) in records {
+    invariant every _, climber in climbers {
+      climber.challenge is none
+        and if climber.record().is_resting(now) {
+          climber.stage is :resting
+        } else {
+          climber.stage is :ok
+        }
     }
+
+    climbers[name] = Climber.restore(record, now)
   }
 
+  feed = feed_of_rests(climbers, now)
+  spec restored = climbers
+  var station = Station { climbers, feed }
   station.tick(now)
+  prove every name, climber in station.climbers {
+    restored.get(name) is some(before) and climber.is_ticked(before, now)
+  }
+
   station
+}
+
+// A new feed, in which each climber's rest is announced.
+fn feed_of_rests(climbers: Map<Name, Climber>, now: Moment) -> Feed {
+  claim result.capacity == max_announcements
+  claim every name, climber in climbers { result.news_of(name) == rest_news(now, name, climber) }
+
+  var feed = Feed(max_announcements)
+  for name, climber in climbers {
+    invariant every other, each in climbers {
+      feed.news_of(other) == if _rest.has(other) { [] } else { rest_news(now, other, each) }
+    }
+
+    if climber.resting_until() is some(until) { announce(edit feed, now, name, :resting(until)) }
+  }
+
+  feed
+}
+
+spec fn rest_news(at: Moment, name: Name, climber: Climber) -> [Announcement] {
+  if climber.stage is not :resting { return [] }
+  [Announcement { at, name, event: :resting(climber.due) }]
 }
 
 pub spec fn Station.emergency_at(self, name: Name) -> Moment? {
@@ -402,7 +439,14 @@ fn escalate(edit climber: Climber, edit feed: Feed, name: Name, now: Moment) {
     announce(edit feed, now, name, :rest_over)
   }
 
-  for stage in climber.escalate(now) { announce(edit feed, now, name, :escalated(stage)) }
+  spec earlier = feed.history
+  taken = climber.escalate(now)
+  for at, stage in taken {
+    invariant feed.history
+      == earlier + taken[..at].map(step => Announcement { at: now, name, event: :escalated(step) })
+
+    announce(edit feed, now, name, :escalated(stage))
+  }
 }
 
 // ## Devices

@@ -27,6 +27,9 @@ claim never uses Climber.issue_challenge except [
   Station.receive_wake,
 ]
 
+// Only these two sign a grant, and they claim that it's on disk.
+claim never uses Climber.grant_packet except [Station.repeat_grant, Station.grants_to_send]
+
 // Only a coordinator's connection changes or looks up climbers.
 claim never uses Base.register except [coordinator.handle_connection]
 claim never uses Base.remove except [coordinator.handle_connection]

@@ -388,6 +388,13 @@ pub fn Station.tick(edit self, now: Moment) {
     climber.stage == (old @climbers).get(name)?.stage or now >= climber.deadline(climber.stage)
   }
 
+  // A rest that's still running has no challenge and no step.
+  claim every name, before in old @climbers {
+    if before.stage is :resting and now < before.due {
+      @climbers.get(name) == before and @feed.news_of(name) == (old @feed).news_of(name)
+    }
+  }
+
   // Each check that's due has a challenge to answer, until Moments run out in the year 20237.
   claim every _, climber in @climbers {
     if climber.due <= now < now + 1s { climber.current_challenge(now) is not none }
@@ -520,6 +527,12 @@ pub fn Station.receive_answer(edit self, call: Packet, sender: net.Peer, now: Mo
       and identical(@contacts, old @contacts)
       and identical(@unsaved, old @unsaved)
       and identical(@unsaved_grants, old @unsaved_grants)
+  }
+
+  // No answer or request lengthens a rest, or raises an alarm during it.
+  claim if (old self).is_resting(call.name, now) {
+    @climbers.get(call.name) == (old @climbers).get(call.name)
+      and @feed.history == old @feed.history
   }
 
   claim @changes_only(call.name, since: old self)

@@ -5,7 +5,7 @@ import os
 import socket
 import time
 
-from harness import ADDRESS, Coordinator, check_in, expect_steps, server, signed
+from harness import ADDRESS, Coordinator, check_in, expect_steps, rest, server, signed
 
 INTERVAL = 2
 
@@ -20,12 +20,18 @@ def flood(datagrams):
 
 with server() as process:
     desk, watcher = Coordinator(), Coordinator()
+    assert desk.register("bo", 60) == "ok" and desk.ask("allow bo 3600") == ["ok"]
+    first = rest("bo", 600, granted=600)
+    assert desk.ask("wake bo") == ["ok"]
+    second = rest("bo", 600, granted=600)
+    resting = desk.ask("status")[0]
     watcher.ask("watch")
     registered = time.monotonic()
     assert desk.register("ann", INTERVAL) == "ok"
     answer = check_in("ann")
 
-    replays = [answer, signed(b"H", bytes(16), "ann")]
+    replays = [answer, signed(b"H", bytes(16), "ann"), signed(b"W", first, "bo")]
+    replays += [signed(b"R", nonce, "bo", 3600) for nonce in (first, second)]
     junk = [b"", os.urandom(56), answer[:-1], answer[:-32] + bytes(32), os.urandom(65_507)]
     attackers = [
         multiprocessing.Process(target=flood, args=[datagrams])
@@ -40,5 +46,6 @@ with server() as process:
     time.sleep(0.5)  # The server reads what's left of the flood.
     check_in("ann")
     assert watcher.next_event()[:2] == ("ann", "recovered")
+    assert desk.ask("status")[1] == resting
     process.terminate()
     assert process.wait(10) == 0

@@ -61,14 +61,30 @@ class Coordinator:
         """Returns a name, what happened, and when that was heard."""
         while (line := self.next_line()) == "alive":
             pass
-        word, name, event, _ = line.split()
+        word, name, event, *_ = line.split()
         assert word == "event", line
         return name, event, time.monotonic()
 
 
-def signed(kind, nonce, name):
-    body = b"CCM1" + kind + nonce + name.encode()
+def signed(kind, nonce, name, seconds=None):
+    length = b"" if seconds is None else seconds.to_bytes(4, "big")
+    body = b"CCM1" + kind + nonce + length + name.encode()
     return body + hmac.digest(SECRET, body, "sha256")
+
+
+def call(datagram):
+    """Sends a datagram from a new address, and returns the reply."""
+    with socket.socket(type=socket.SOCK_DGRAM) as device:
+        device.settimeout(10)
+        device.sendto(datagram, ADDRESS)
+        return device.recv(128)
+
+
+def rest(name, wanted, granted):
+    """Asks for a rest, waits for the grant, and returns the nonce."""
+    nonce = call(signed(b"H", bytes(16), name))[5:21]
+    assert call(signed(b"R", nonce, name, wanted)) == signed(b"G", nonce, name, granted)
+    return nonce
 
 
 def check_in(name):

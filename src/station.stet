@@ -728,6 +728,10 @@ fn Station.record_of(self, name: Name) -> Record? { @climbers.get(name)?.record(
 
 // Whether a record has the climber's present grant, and the time that it lasts until.
 fn Station.has_grant_in(self, name: Name, record: Record?) -> Bool {
+  claim if @climbers.get(name) is some(climber) {
+    result == (record is some(row) and row.grant == climber.grant and row.due == climber.due)
+  }
+
   @climbers.get(name)?.grant == record?.grant and @climbers.get(name)?.due == record?.due
 }
 

@@ -1,6 +1,6 @@
 # Climber Check Call Monitor
 
-A base station for climbers whose devices check in over UDP. For each check it sends a new random challenge, which the device answers with a code made from its secret. Missed replies move a climber from overdue to warning to emergency, and each step is announced to the coordinators, who connect over TCP. A replayed, duplicated or stale call never puts off an emergency.
+A base station for climbers whose devices check in over UDP. For each check it sends a new random challenge, which the device answers with a code made from its secret. Missed replies move a climber from overdue to warning to emergency, and each step is announced to the coordinators, who connect over TCP. A replayed, duplicated or stale call never puts off an emergency. A climber who needs to sleep can ask for a rest, within a limit that a coordinator sets.
 
 ## Running it
 Build it with `stet build`. Then, in bash:
@@ -21,6 +21,7 @@ Build it with `stet build`. Then, in bash:
 
 - **The machine mustn't sleep.** Nobody is watched meanwhile, and if its clock has been set back, the lost time may not count, which puts off every emergency.
 - **Saved data that's been cut short loses climbers,** as after a bad copy. The server starts without them, and at most logs a line, so check `status` after you move or restore it.
+- Data from before there were rests still opens, but an older build refuses what this one has saved.
 
 ## Timing
 A climber's first check is due when they're registered, and the next ones follow an interval apart. Counting from the first check that goes unanswered:
@@ -33,22 +34,37 @@ A climber's first check is due when they're registered, and the next ones follow
 
 A challenge lasts one interval. Its first correct answer makes the climber `ok` from any stage. The next check is then due an interval after that challenge was *issued*, so holding an answer back gains no time.
 
+An answer may ask for a rest. The grant is the smaller of the request and the climber's allowance. If that's more than the interval, they're `resting`, and their next check is due that long after the challenge was issued. Otherwise the grant is 0, and it's a plain answer. There's no challenge and no step during a rest. When it runs out or is ended early, the climber is `ok` with a check due, and the table above counts from then.
+
+Allowances and rests survive a restart, and the downtime counts. **If a crash loses an early ending that wasn't yet saved, the rest comes back with its old end,** and no alarm is raised until then. So after a restart, look for `resting` climbers who should be awake.
+
 ## Devices
-Every datagram has the same layout:
+A datagram has this layout:
 
 | Bytes | Field |
 |-|-|
 | 4 | `CCM1` |
-| 1 | The kind: `H` for a hello, `C` for a challenge or `A` for an answer |
+| 1 | The kind: `H` for a hello, `C` for a challenge, `A` for an answer, `R` to request a rest, `G` for a grant or `W` to wake |
 | 16 | The nonce, which is the challenge's random value. In a hello it's ignored |
+| 4 | Only in `R` and `G`: the seconds, unsigned and big-endian |
 | 1 to 32 | The climber's name |
 | 32 | HMAC-SHA-256 of all the above, keyed with the climber's secret |
 
-A device needs no clock and no memory, just a timer. demo/device.py is one.
+A device needs no clock and no memory, just a timer. demo/device.py is one, which never rests.
 - **It answers each challenge** whose code is right, by sending the same nonce back in an answer.
 - **It sends a hello** when it starts, and at least four times an interval. If a challenge is waiting, the server replies with it. That's how a device is found at first, after it changes address and after the server restarts. A hello is never a sign of life.
 
-The server sends each challenge to where the last counted answer came from. Until it's answered, it's sent again every tenth of an interval, or every minute if that's sooner. Anything else gets no reply.
+The server sends each challenge to where the last counted answer came from. Until it's answered, it's sent again every tenth of an interval, or every minute if that's sooner.
+
+To rest, a device also has to remember one nonce.
+- **It sends `R` in place of an answer,** with the challenge's nonce and the seconds that it wants. That counts exactly when an answer would.
+- **It waits for `G`** with that nonce, which comes only once the outcome is on disk. Only a grant above 0 is a rest, and it counts from the challenge, not from the `G`.
+- **It repeats `R` until `G` comes.** From when the outcome is on disk until the next check is due, even across a restart, any signed `R` with that nonce gets the same `G` and changes nothing.
+- **If it gives up waiting for `G`, it sends `W`.** The rest may have begun all the same, and then nobody is checking on the climber.
+- **It ends a rest early by `W`,** with the nonce that began it. That isn't a sign of life, and has no reply of its own. It may be lost, or overtake the `R`, so repeat it until a challenge with a new nonce comes.
+- **It goes on listening and sending hellos,** which get no reply during a rest. A new challenge means that the rest is over, since a coordinator can end it too.
+
+Anything else gets no reply.
 
 ## Coordinators
 A command is one line. Its reply ends with a line that's `ok`, `unsaved` or `error REASON`.
@@ -60,51 +76,59 @@ A command is one line. Its reply ends with a line that's `ok`, `unsaved` or `err
 | `remove NAME` | Ends them |
 | `allow NAME SECONDS` | Sets the climber's longest rest, from 0 to 86400. It's 0 at first, and a change doesn't affect a rest under way |
 | `allow NAME` | Replies `allowance SECONDS` |
-| `status` | Lists `climber NAME STAGE SECONDS EMERGENCY_AT` for everyone |
+| `wake NAME` | Ends the climber's rest at once |
+| `status` | Lists `climber NAME STAGE SECONDS EMERGENCY_AT` for everyone. If the stage is `resting`, `UNTIL` follows |
 | `history` | Lists the latest 100,000 announcements since the server started, after `lost N` if there were more |
 | `watch` | Replies as `status` does, and then sends each announcement. The connection takes no more commands |
 
-- An announcement is `event NAME WHAT TIME`, where WHAT is `registered`, `overdue`, `warning`, `emergency`, `recovered` or `removed`. Each is also logged. Times are in UTC.
+- An announcement is `event NAME WHAT TIME`, where WHAT is `registered`, `overdue`, `warning`, `emergency`, `recovered`, `resting`, `rest_over` or `removed`. After `resting`, `UNTIL` follows the time. Each is also logged. Times are in UTC.
+- A restart announces each running rest again. One that ran out meanwhile gets no `rest_over`, just the steps that are due.
 - A watcher gets `alive` after 15 seconds with no news, whatever they send. **If that stops, so has the server or the link.** One who falls 100,000 announcements behind gets `lost N`, and the status again.
 - `unsaved` means that the change is in effect, but the climber's latest record wasn't on disk within five seconds. The server keeps trying, and a restart meanwhile may undo it.
-- The reasons are `bad_name`, `bad_interval`, `bad_secret`, `bad_allowance`, `name_taken`, `unknown_name` and `full` (at 10,000 climbers). After `login_first`, `bad_token`, `try_later` or `bad_command`, the connection is closed.
+- The reasons are `bad_name`, `bad_interval`, `bad_secret`, `bad_allowance`, `name_taken`, `unknown_name`, `not_resting` and `full` (at 10,000 climbers). After `login_first`, `bad_token`, `try_later` or `bad_command`, the connection is closed.
 
 ## What's proved
 Most of these are about one call to the station, for any state, packet and time. That the tasks make those calls, at the right time and with what really arrived, is only tested.
 
 **Answers**
-- A call counts exactly when it's an answer to the climber's current, unexpired challenge, with the right code. After that, nothing counts until there's a new challenge.
-- The deadlines that it sets don't depend on when it arrived, and it leaves the climber `ok`. If they were `ok` and it came within half an interval of the check, nothing is announced.
-- Any other answer does only what time would have done without it. It moves no deadline, ends no alarm, raises none early, doesn't use up the challenge and doesn't change where challenges go. A hello can only read, and no call touches another climber.
+- A call counts exactly when it's an answer or a request, for the climber's current, unexpired challenge, with the right code. After that, nothing counts until there's a new challenge.
+- The deadlines that it sets don't depend on when it arrived, and it leaves the climber `ok` or `resting`. If they were `ok` and it came within half an interval of the check, nothing is announced but a rest that it begins.
+- Any other answer or request does only what time would have done without it. It moves no deadline, ends no alarm, raises none early, doesn't use up the challenge and doesn't change where challenges go. A hello can only read, and no call touches another climber.
 - No datagram can make the code that parses it or checks it panic.
-- That an old answer doesn't fit a new challenge rests on the system's random bytes, and that nobody can forge one rests on HMAC. That the code covers the kind, the nonce and the name is only tested. Stet's HMAC hasn't been reviewed by a cryptographer.
+- That an old answer doesn't fit a new challenge rests on the system's random bytes, and that nobody can forge one rests on HMAC. That the code covers the kind, the nonce, the seconds and the name is only tested. Stet's HMAC hasn't been reviewed by a cryptographer.
 
 **Checks and steps**
 - After a tick, every climber has reached each stage whose time in the table above has come, and took no step early. Each check that's due has a challenge, and one that was still current is left alone.
 - Each nonce is 16 random bytes, drawn just for its challenge.
 - Only current challenges are handed out: for a hello exactly when it's signed with the climber's secret, and to the last counted answer's address whenever a send is due. Sending them, and how often, is only tested.
 - A new name is accepted while there are fewer than 10,000 climbers, with its first check due at once. Repeating a registration changes nothing. A registration or a removal leaves everyone else as they were.
-- Nothing but a removal or a correct answer can forget a climber or move their deadlines.
+- Nothing but a removal can forget a climber, and nothing but a call that counts can make their deadlines later. Only ending a rest makes them earlier.
+
+**Rests**
+- Only a request that counts starts a rest. It's granted as "Timing" says, so it's never longer than the request or the allowance. A new climber's allowance is 0, and setting it changes nothing else.
+- While a rest is running, no tick, answer or request changes the climber or announces anything about them. The first tick at or after its end ends it.
+- A running rest is ended early by `wake`, or by a `W` that's signed and has the nonce that began it. A check is then due at once. Any other `wake` or `W` changes nothing.
+- A `G` is made only for the climber's present grant, before their next check is due, and once the store has confirmed a change that holds that grant. In that time, a signed `R` gets one exactly when it has that nonce, whatever else is unsaved. That each `G` is sent, and to the right address, is only tested.
 
 **Announcements**
-- The station announces each registration, step, recovery and removal once and in order, and nothing else. So the announcements always add up to each climber's real stage, and the standings list everyone at that stage.
+- The station announces each registration, step, recovery, rest, end of a rest and removal once and in order, and nothing else. So the announcements always add up to each climber's real stage, and the standings list everyone at that stage.
 - A reader gets them in order, and loses some only by falling more than 100,000 behind. A watcher's reads carry on from the standings that they were sent, and neither those nor the history's or the log's skip or repeat a batch. That readers are woken, and that each standing and announcement becomes the right line, is only tested.
 
 **Restarts**
 - A climber who's added, changed or removed stays unsaved until the store has confirmed a change that holds their present record. A coordinator is told `ok` only once the station has them as saved. That a save is ever made is only tested.
-- A station that's made from the store's rows has just those climbers, with the saved deadlines, at the stage that those give, and with no old challenge. What the store keeps through a crash is taken on trust from Stet's library.
+- A station that's made from the store's rows has just those climbers, with the saved deadlines, allowances and grants, at the stage that those give, and with no old challenge. A saved rest that's still running goes on, and is announced again. What the store keeps through a crash is taken on trust from Stet's library.
 - The clock that deadlines are measured on starts no earlier than the saved reading that it's given, plus the downtime that the machine's clock shows. It then moves on by at least the time that has passed, whatever the machine's date does. Saving and loading that reading is only tested, and so is that the clock doesn't run ahead. Time that the machine spends asleep isn't covered, as NOTES.md explains.
 
 **A disk that hangs**
 - The core that raises and sends the alarms makes no call to a file, even in a library. That it doesn't wait for the log is only tested, and warnings from Stet's runtime don't go through its queue.
 
 **Logins and secrets**
-- Only a coordinator's connection registers, removes or lists climbers, and it can't reach the station until Stet's library has accepted its token.
-- Its commands can't read the store or any file, and the standings and announcements that they can read would be the same if everyone had other secrets. The reply to a repeated registration depends on the secret only by whether it's the very same one. This doesn't cover how long a reply takes, or the log. A device's challenge is signed with its secret, and HMAC is what keeps that hidden.
+- Only a coordinator's connection registers, removes, wakes or lists climbers, or sets or reads an allowance, and it can't reach the station until Stet's library has accepted its token.
+- Its commands can't read the store or any file, and the standings, allowances and announcements that they can read would be the same if everyone had other secrets. The reply to a repeated registration depends on the secret only by whether it's the very same one. This doesn't cover how long a reply takes, or the log. A device's challenges and grants are signed with its secret, and HMAC is what keeps that hidden.
 
 ## What's only tested
-- On a simulated network, disk and clock: the packet layout, that ticks happen, that challenges reach devices and steps reach the coordinators and the log, heartbeats, the wording of replies, that the log shows no secret, and restarts, power cuts, failing disks and changes of date. Generated runs of registrations, removals, answers, replays, pauses and crashes are compared with a plain model, in src/main.tests.
-- On the built program, by the scripts in test/ and slow/: that steps come on time in a flood of junk and replays, with 10,000 climbers, and while the disk or the log hangs. They allow a second, and it's usually about a tenth or less. Also that a shutdown saves what it can, and ends even if a disk hangs.
+- On a simulated network, disk and clock: the packet layout, that ticks happen, that challenges reach devices and steps reach the coordinators and the log, heartbeats, the wording of replies, that the log shows no secret, and restarts, power cuts, failing disks, changes of date and data from before there were rests. Generated runs of registrations, removals, answers, rests, early endings, replays, pauses and crashes are compared with a plain model, in src/main.tests.
+- On the built program, by the scripts in test/ and slow/: that steps come on time in a flood of junk and replays, with 10,000 climbers, and while the disk or the log hangs. They allow a second, and it's usually about a tenth or less. Also that 10,000 rests outlast a crash, that a grant waits for a slow sync, and that a shutdown saves what it can, and ends even if a disk hangs.
 
 ## What's checked at run time
 That a reader asks only for announcements that exist. A bug there would end the process.
@@ -112,7 +136,7 @@ That a reader asks only for announcements that exist. A bug there would end the 
 ## The code
 | In src/ | What's there |
 |-|-|
-| climber.stet | One climber's deadlines and challenges |
+| climber.stet | One climber's deadlines, challenges and rests |
 | station.stet, feed.stet | The shared state, and the announcements |
 | packet.stet, devices.stet | The datagrams, and the tasks that send and receive them |
 | terms.stet, commands.stet, coordinator.stet | The coordinators' protocol |

@@ -1,7 +1,8 @@
 # Notes
 
 ## Open questions about the spec
-- **Is `G` sent if the outcome reaches the disk only after the next check has fallen due?** That takes a slow disk or an early ending. Here it isn't, since the device would fall asleep on a rest that's over. It gets the new challenge instead.
+- **Should `check` end a rest?** The ticket doesn't say. Here it does, just as `wake` would, since a resting climber may be under the avalanche too. The call isn't announced, but `rest_over` is, by rule 4. A climber who sleeps through it raises the usual alarms.
+- **What should `check` do if a check is already due?** Moving that to now would put off the steps (rule 3), and a new nonce would void an answer on its way (rule 5). So here the deadlines and the challenge stay, the challenge is sent again at once, and the reply is `ok`. Its answer may then have been made before the call.
 
 ## Rules that must always hold
 1. Only my device's correct answer to my current challenge counts as a sign of life, and it counts once. A request for a rest is such an answer. Ending a rest isn't.
@@ -10,13 +11,15 @@
 4. The coordinator is told of each step, and of each rest and its end, in order, and one who connects later learns where everyone stands.
 5. If my answer to each check reaches the server within half an interval, no alarm is raised about me.
 6. A restart, a failing disk or a clock that's set back doesn't make the server forget my confirmed registration or put off my emergency, but for the limits below.
-7. Only a coordinator can register, remove, wake or look up a climber, or set their allowance, and nobody is shown my secret.
+7. Only a coordinator can register, remove, wake or look up a climber, set their allowance or call for a check on them, and nobody is shown my secret.
 8. Only my own request, in answer to my current challenge, starts a rest, and it's never longer than I asked or was allowed. No replayed, altered or held-up call lengthens it, and no call from an earlier rest ends it.
-9. My device is told of a grant only once that's on disk. Once it's granted a rest, no alarm is raised about me until that ends, even after a crash.
+9. My device is told of a grant only once that's on disk, and not at all if my next check has fallen due by then: it gets the new challenge instead. Once it's granted a rest, no alarm is raised about me until that ends, even after a crash.
 10. If I don't answer after a rest, each step comes on time.
+11. Calling for a check on someone else changes nothing for me. Calling for one on me never puts off my emergency or ends an alarm, and once it has replied `ok`, a restart doesn't undo it.
 
 The limits of those rules:
 - If a crash loses an early ending that wasn't yet saved, the rest comes back with its old end.
+- If a crash loses a call for a check that wasn't yet saved, the deadlines go back to what they were before it.
 - If the machine's clock is set back while the server is down, nothing can tell how long it was down. It carries on from its last save, normally at most ten seconds before it stopped, so deadlines slip by that much and the downtime. The same goes if it's set back while the disk is failing, or in the instant before a crash, since the new time can't then be saved. A climber who was in an emergency can then be listed as `ok` again, or as `resting`.
 - The machine mustn't sleep. A running server takes a jump forward for a correction, up to the amount that the clock was set back, and it remembers that amount across restarts. So after the clock is set back an hour, a sleep of half an hour puts every emergency off by that long. Across downtime it assumes lost time, so a clock that's put right then can raise false alarms.
 - Saved data that's been cut short loses climbers. Stet's store refuses most damage, but takes a file that has lost its end for a write that a crash interrupted. The server then starts without the later changes, and at most logs a line.
@@ -39,5 +42,6 @@ The limits of those rules:
 - A request is measured against the allowance that's in effect when it arrives, even one that's still unsaved.
 - A grant of 0 is saved too, so a repeated `R` gets it after a restart.
 - Neither a repeated `R` nor a `W` changes where challenges are sent.
+- Devices' addresses aren't saved. So until a climber has answered since the server started, a check that's called for reaches their device only by its next hello.
 - Repeating a registration tells a coordinator whether they gave the very same secret, and nothing more about it.
 - A coordinator who isn't watching is disconnected after five minutes of silence.

@@ -1,67 +1,16 @@
 // Rests, on the whole server. Times count from the registration, as in `at(3)`.
 import tasks
-import time
 import server/scenarios {
   checkpoint, close, kill, move_clock, power_loss, set_disk_fault, start, wait,
 }
-import ./packet { Nonce, Packet }
 import ./scenes {
   ask, call, events_in, exchange, hello, log_in, news, secret, send, signed, watch, with_server,
 }
+import ./timeline {
+  at, expect_challenge, expect_event, nonce_for, request, restart, seconds_in, set_out, wait_until,
+}
 
 with scenarios
-
-fn origin() -> Moment {
-  time.parse("2027-03-01T09:00:01Z") else panic("that's a time")
-}
-
-// A time as the lines show it.
-fn at(seconds: Int) -> Text { time.Timestamp.of(origin() + 1s * seconds).format_fixed(0) }
-
-fn wait_until(moment: Duration) {
-  expect Clock.now() <= origin() + moment
-  wait(origin() + moment - Clock.now() + 1ms)  // A wait is rounded down to a millisecond.
-}
-
-// Registers a climber while the desk watches, and returns their first challenge's nonce.
-fn set_out(name: Str, interval: Int, allowance: Int) -> Nonce {
-  _ = watch("desk")
-  log_in("office")
-  wait_until(0s)
-  expect send("office", "register {name} {interval} {secret}\n") == "ok\n"
-  expect send("office", "allow {name} {allowance}\n") == "ok\n"
-  expect news("desk") == ["{name} registered"]
-  nonce_for(name)
-}
-
-fn nonce_for(name: Str) -> Nonce {
-  (call("asker", hello(name)) else panic("{name} got no challenge")).nonce
-}
-
-// Returns the seconds in a grant, after checking the rest of it.
-fn seconds_in(reply: Packet?, name: Str, nonce: Nonce) -> u32? {
-  grant = try reply
-  :grant(seconds) = grant.kind else panic("the reply isn't a grant")
-  expect grant.bytes() == signed(:grant(seconds), nonce, name)
-  seconds
-}
-
-// Asks for a rest from the climber's own device, and returns the seconds granted.
-fn request(name: Str, nonce: Nonce, seconds: u32) -> u32? {
-  var reply = call(name, signed(:request(seconds), nonce, name))
-
-  // The challenge may have been sent again before the request arrived.
-  while reply?.bytes() == signed(:challenge, nonce, name) { reply = call(name, []) }
-  seconds_in(reply, name, nonce)
-}
-
-// Nothing is heard before that time, and just this event within a tick or so of it.
-fn expect_event(event: Str, moment: Duration) {
-  wait_until(moment - 120ms)
-  expect news("desk") == []
-  wait_until(moment + 150ms)
-  expect news("desk") == [event]
-}
 
 test "a rest is announced and listed, has no challenge, and is followed by the usual steps" {
   with_server(() => {
@@ -105,12 +54,6 @@ test "an altered request doesn't count, and nor does one whose challenge is used
     expect_challenge("di", 2s)
     expect news("desk") == []
   })
-}
-
-// The device gets nothing before that time, and a challenge within a few ticks of it.
-fn expect_challenge(name: Str, moment: Duration) {
-  challenge = call(name, [], limit: origin() + moment + 350ms - Clock.now())
-  expect challenge?.kind is some(:challenge) and Clock.now() >= origin() + moment
 }
 
 test "a request for no more than the interval, or beyond the allowance, is a plain answer" {
@@ -315,16 +258,6 @@ test "a coordinator ends a rest after a crash, and the steps count from then" {
     expect_event("flo warning", 13s)
     expect_event("flo emergency", 15s)
   })
-}
-
-// The power fails, and the desk and the office connect again.
-fn restart() {
-  power_loss()
-  set_disk_fault(:ok)
-  for connection in ["desk", "office"] { close(connection) }
-  start([])
-  _ = watch("desk")
-  log_in("office")
 }
 
 test "a device ends its rest after a crash, and that outlasts the next" {

@@ -314,3 +314,14 @@ pub fn Climber.end_rest(edit self, now: Moment) -> Bool {
   @grant = none
   true
 }
+
+// ## Calling for a check
+
+// Returns false if nothing changes. A rest has to be ended first, so that its end is announced.
+pub fn Climber.bring_check_forward(edit self, now: Moment) -> Bool {
+  // Moving a check that's already due would put off the steps.
+  if @stage is :resting or now >= @due { return false }
+  @due = now
+  @grant = none  // It only lasts until the next check is due.
+  true
+}

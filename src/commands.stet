@@ -11,6 +11,7 @@ pub type Command =
   | allow(name: Name, allowance: Allowance)
   | show_allowance(name: Name)
   | wake(name: Name)
+  | check(name: Name)
   | status
   | history
   | watch
@@ -38,6 +39,7 @@ pub fn parse(line: [u8]) -> Command fails Mistake {
     )
     ["allow", name] => :show_allowance(terms.parse_name(name) else fail :bad_name)
     ["wake", name] => :wake(terms.parse_name(name) else fail :bad_name)
+    ["check", name] => :check(terms.parse_name(name) else fail :bad_name)
     ["status"] => :status
     ["history"] => :history
     ["watch"] => :watch

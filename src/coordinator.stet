@@ -69,6 +69,7 @@ fn run(edit connection: listener.Connection, command: Command) {
     Base.allow,
     Base.allowance_of,
     Base.wake,
+    Base.call_for_check,
     Base.standings,
     Base.next_announcement,
     Base.announcements_from,
@@ -91,6 +92,8 @@ fn run(edit connection: listener.Connection, command: Command) {
       none => "error unknown_name\n"
     })
     :wake(name) => connection.send(reply_to_change(name, Base.wake(name, steady_clock.now())))
+    :check(name) =>
+      connection.send(reply_to_change(name, Base.call_for_check(name, steady_clock.now())))
     :status => send_standings(edit connection, Base.standings())
     :history => send_history(edit connection)
     :watch => watch(edit connection)

@@ -89,6 +89,7 @@ test "nothing runs without a login" {
       "allow ann 5",
       "allow ann",
       "wake ann",
+      "check ann",
       "status",
       "history",
       "watch",

@@ -24,6 +24,7 @@ claim never uses Climber.issue_challenge except [
   Station.register,
   Station.tick,
   Station.wake,
+  Station.call_for_check,
   Station.receive_wake,
 ]
 
@@ -36,6 +37,7 @@ claim never uses Base.remove except [coordinator.handle_connection]
 claim never uses Base.allow except [coordinator.handle_connection]
 claim never uses Base.allowance_of except [coordinator.handle_connection]
 claim never uses Base.wake except [coordinator.handle_connection]
+claim never uses Base.call_for_check except [coordinator.handle_connection]
 claim never uses Base.standings except [coordinator.handle_connection]
 
 const max_shutdown_wait = 10s

@@ -25,6 +25,7 @@ pub locked port Base = Station {
   allow,
   allowance_of,
   wake,
+  call_for_check,
   standings,
   tick,
   reply_to_hello,
@@ -341,6 +342,14 @@ fn end_rest(
   announce(edit feed, now, name, :rest_over)
   mark_unsaved(edit unsaved, name)
   true
+}
+
+// Brings the climber's next check forward to now.
+pub fn Station.call_for_check(edit self, name: Name, now: Moment) -> Refusal? {
+  edit climber = @climbers.get(name) else return :unknown_name
+  if climber.bring_check_forward(now) { mark_unsaved(edit @unsaved, name) }
+  if climber.needs_challenge(now) { climber.issue_challenge(packet.random_nonce(), now) }
+  none
 }
 
 pub fn Station.standings(self) -> Standings {

@@ -1,0 +1,155 @@
+// Calling for a check, on the whole server. Times count from the registration, as in `at(3)`.
+import server/scenarios { kill, power_loss, set_disk_fault, start, write_bytes }
+import ./packet { Nonce }
+import ./scenes { ask, call, check_in, exchange, hello, news, secret, send, signed, with_server }
+import ./timeline {
+  at, expect_challenge, expect_event, nonce_for, request, restart, set_out, wait_until,
+}
+
+with scenarios
+
+fn answer(name: Str, nonce: Nonce) { expect call(name, signed(:answer, nonce, name)) is none }
+
+// Registers a climber whose device answers at once, and returns that challenge's nonce.
+fn set_out_and_answer(name: Str, interval: Int, allowance: Int = 0) -> Nonce {
+  nonce = set_out(name, interval, allowance)
+  answer(name, nonce)
+  nonce
+}
+
+// The device gets a challenge within a tick or so, without asking for it. Returns its nonce.
+fn pushed_nonce(name: Str) -> Nonce {
+  challenge = call(name, [], limit: 150ms) else panic("{name} got no challenge")
+  expect challenge.bytes() == signed(:challenge, challenge.nonce, name)
+  challenge.nonce
+}
+
+fn call_for_check(name: Str) -> Nonce {
+  expect send("office", "check {name}\n") == "ok\n"
+  pushed_nonce(name)
+}
+
+test "a check that's called for is sent at once, and the usual steps follow" {
+  with_server(() => {
+    first = set_out_and_answer("hal", 2)
+    expect ask("status") == "climber hal ok 2 {at(7)}\nok\n"
+    wait_until(1s)
+    nonce = call_for_check("hal")
+    expect nonce != first and nonce_for("hal") == nonce
+
+    expect call("relay", signed(:answer, first, "hal")) is none
+    expect ask("status") == "climber hal ok 2 {at(6)}\nok\n"
+    for (step, moment) in [("overdue", 2s), ("warning", 4s), ("emergency", 6s)] {
+      expect_event("hal {step}", moment)
+    }
+  })
+}
+
+test "after an answer, the next check is due an interval after the one that was called for" {
+  with_server(() => {
+    _ = set_out_and_answer("ida", 4)
+    expect ask("status") == "climber ida ok 4 {at(14)}\nok\n"
+    wait_until(1s)
+    nonce = call_for_check("ida")
+    expect ask("status") == "climber ida ok 4 {at(11)}\nok\n"
+
+    wait_until(2s)
+    _ = call("ida", signed(:answer, nonce, "ida"))
+    while call("ida", []) is some(resent) { expect resent.nonce == nonce }
+    expect ask("status") == "climber ida ok 4 {at(15)}\nok\n"
+    expect_challenge("ida", 5s)
+    expect ask("history") == "event ida registered {at(0)}\nok\n"
+  })
+}
+
+test "a check that's called for can be answered with a request for a rest" {
+  with_server(() => {
+    _ = set_out_and_answer("jo", 2, allowance: 60)
+    wait_until(1s)
+    expect request("jo", call_for_check("jo"), 4) == 4
+    expect news("desk") == ["jo resting"]
+    expect_event("jo rest_over", 5s)
+    expect ask("allow jo") == "allowance 60\nok\n"
+  })
+}
+
+test "a call for a check outlasts a crash" {
+  with_server(() => {
+    _ = set_out_and_answer("kit", 3600)
+    expect ask("status") == "climber kit ok 3600 {at(12_600)}\nok\n"
+    wait_until(1s)
+    expect send("office", "check kit\n") == "ok\n"
+    if each(false, true) { power_loss() } else { kill() }
+    start([])
+    expect ask("status") == "climber kit ok 3600 {at(9001)}\nok\n"
+    expect call("asker", hello("kit"))?.kind is some(:challenge)
+  })
+}
+
+test "a call for a check on someone else changes nothing for me" {
+  with_server(() => {
+    _ = set_out_and_answer("lee", 3600)
+    expect send("office", "register max 3600 {secret}\n") == "ok\n"
+    _ = check_in("max")
+    wait_until(1s)
+    expect call_for_check("lee") == nonce_for("lee")
+    expect call("max", hello("max"), limit: 1s) is none
+    expect ask("status") == "climber lee ok 3600 {at(9001)}\nclimber max ok 3600 {at(12_600)}\nok\n"
+  })
+}
+
+test "a call for a check needs a login and one known name" {
+  with_server(() => {
+    _ = set_out_and_answer("max", 3600)
+    expect send("office", "check zed\n") == "error unknown_name\n"
+    expect send("office", "check Lee\n") == "error bad_name\n"
+    for (connection, line, reason) in [
+      ("office", each("check", "check max max"), "bad_command"),
+      ("stranger", "check max", "login_first"),
+    ] {
+      reply = write_bytes(connection, "{line}\n", 10s)
+      expect reply.bytes() == "error {reason}\n" and reply.is_closed()
+    }
+
+    expect call("max", hello("max"), limit: 1s) is none
+  })
+}
+
+test "a check that can't be saved is sent at once all the same, and a crash undoes it" {
+  with_server(() => {
+    first = set_out_and_answer("ned", 3600)
+    wait_until(1s)
+    set_disk_fault(:full)
+    expect exchange("office", "check ned\n") == ""
+    expect pushed_nonce("ned") != first
+    wait_until(5.8s)
+    expect exchange("office", "") == ""
+    wait_until(6s)
+    expect exchange("office", "") == "unsaved\n"
+    expect ask("status") == "climber ned ok 3600 {at(9001)}\nok\n"
+
+    // Nothing more changes, but the first call still isn't on disk.
+    expect ask("check ned") == "unsaved\n"
+    restart()
+    expect ask("status") == "climber ned ok 3600 {at(12_600)}\nok\n"
+  })
+}
+
+test "whatever fails, a call for a check that got `ok` is kept" {
+  with_server(() => {
+    _ = set_out_and_answer("ann", 3600)
+    reply = simulate(() => send("office", "check ann\n"))
+    power_loss()
+    start([])
+    if reply == "ok\n" { expect call("asker", hello("ann"))?.kind is some(:challenge) }
+  })
+}
+
+test "a grant of 0 isn't repeated once a check has been called for" {
+  with_server(() => {
+    first = set_out("ann", 60, allowance: 0)
+    expect request("ann", first, 600) == 0
+    expect call_for_check("ann") != first
+    expect call("relay", signed(:request(600), first, "ann")) is none
+  })
+}

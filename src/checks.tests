@@ -1,7 +1,10 @@
 // Calling for a check, on the whole server. Times count from the registration, as in `at(3)`.
+import tasks
 import server/scenarios { kill, power_loss, set_disk_fault, start, write_bytes }
 import ./packet { Nonce }
-import ./scenes { ask, call, check_in, exchange, hello, news, secret, send, signed, with_server }
+import ./scenes {
+  ask, call, check_in, exchange, hello, log_in, news, secret, send, signed, with_server,
+}
 import ./timeline {
   at, expect_challenge, expect_event, nonce_for, request, restart, set_out, wait_until,
 }
@@ -151,5 +154,65 @@ test "a grant of 0 isn't repeated once a check has been called for" {
     expect request("ann", first, 600) == 0
     expect call_for_check("ann") != first
     expect call("relay", signed(:request(600), first, "ann")) is none
+  })
+}
+
+// ## A check that's already due
+
+test "a second call sends the same challenge again, and an answer on its way still counts" {
+  with_server(() => {
+    _ = set_out_and_answer("ann", 3600)
+    wait_until(1s)
+    nonce = call_for_check("ann")
+    wait_until(10s)
+    expect call("ann", []) is none
+    expect call_for_check("ann") == nonce
+    expect call("ann", [], limit: 5s) is none
+    expect ask("status") == "climber ann ok 3600 {at(9001)}\nok\n"
+
+    answer("ann", nonce)
+    expect ask("status") == "climber ann ok 3600 {at(12_601)}\nok\n"
+    expect news("desk") == []
+  })
+}
+
+test "calling again and again for a silent climber puts off no step, and ends no alarm" {
+  with_server(() => {
+    _ = set_out("ann", 2, allowance: 0)
+    for (step, moment) in [("overdue", 1s), ("warning", 3s), ("emergency", 5s)] {
+      wait_until(moment - 500ms)
+      expect send("office", "check ann\n") == "ok\n"
+      expect_event("ann {step}", moment)
+      expect send("office", "check ann\n") == "ok\n"
+      expect ask("status") == "climber ann {step} 2 {at(5)}\nok\n"
+    }
+
+    expect news("desk") == []
+    restart()
+    expect ask("status") == "climber ann emergency 2 {at(5)}\nok\n"
+  })
+}
+
+test "when two coordinators call for a check as the device answers, that answer counts" {
+  with_server(() => {
+    first = set_out("ann", 60, allowance: 0)
+    log_in("second")
+    wait_until(10s)
+    (one, other, _) = simulate(
+      only: [],
+      () => tasks.all(
+        () => send("office", "check ann\n"),
+        () => send("second", "check ann\n"),
+        () => call("ann", signed(:answer, first, "ann")),
+      ),
+    )
+    expect one == "ok\n" and other == "ok\n"
+
+    // There's a new check only if a call came after the answer.
+    challenge = call("asker", hello("ann"))
+    expect challenge?.nonce != first
+    emergency_at = if challenge is none { at(210) } else { at(160) }
+    expect ask("status") == "climber ann ok 60 {emergency_at}\nok\n"
+    expect news("desk") == []
   })
 }

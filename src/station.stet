@@ -344,11 +344,13 @@ fn end_rest(
   true
 }
 
-// Brings the climber's next check forward to now.
+// Brings the climber's next check forward to now. If it's already due, its challenge is just sent
+// again, since a new one would void an answer that's on its way.
 pub fn Station.call_for_check(edit self, name: Name, now: Moment) -> Refusal? {
   edit climber = @climbers.get(name) else return :unknown_name
   if climber.bring_check_forward(now) { mark_unsaved(edit @unsaved, name) }
   if climber.needs_challenge(now) { climber.issue_challenge(packet.random_nonce(), now) }
+  if edit @contacts.get(name) is some(contact) { contact.last_sent = none }
   none
 }
 

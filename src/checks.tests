@@ -216,3 +216,36 @@ test "when two coordinators call for a check as the device answers, that answer 
     expect news("desk") == []
   })
 }
+
+// ## A climber who's resting
+
+test "a call for a check ends a rest, whose end is announced, and the steps count from then" {
+  with_server(() => {
+    first = set_out("ann", 2, allowance: 60)
+    expect request("ann", first, 30) == 30
+    expect news("desk") == ["ann resting"]
+    wait_until(10s)
+    expect call_for_check("ann") != first
+    expect exchange("desk", "") == "event ann rest_over {at(10)}\n"
+    expect ask("status") == "climber ann ok 2 {at(15)}\nok\n"
+    expect call("relay", signed(:request(30), first, "ann")) is none
+
+    expect_event("ann overdue", 11s)
+    restart()
+    expect_event("ann warning", 13s)
+    expect_event("ann emergency", 15s)
+    expect ask("allow ann") == "allowance 60\nok\n"
+  })
+}
+
+test "a grant that's still unsaved when a check is called for is never sent" {
+  with_server(() => {
+    first = set_out("ann", 60, allowance: each(0, 600))
+    set_disk_fault(:full)
+    expect request("ann", first, 600) is none
+    expect exchange("office", "check ann\n") == ""
+    set_disk_fault(:ok)
+    for _ in 0..3 { expect call("ann", [], limit: 7s)?.kind is some(:challenge) }
+    expect exchange("office", "") == "ok\n"
+  })
+}

@@ -344,10 +344,14 @@ fn end_rest(
   true
 }
 
-// Brings the climber's next check forward to now. If it's already due, its challenge is just sent
-// again, since a new one would void an answer that's on its way.
+// Brings the climber's next check forward to now, which ends any rest. If it's already due, its
+// challenge is just sent again, since a new one would void an answer that's on its way.
 pub fn Station.call_for_check(edit self, name: Name, now: Moment) -> Refusal? {
   edit climber = @climbers.get(name) else return :unknown_name
+
+  // A rest may have run out since the last tick, and there's no challenge until that's announced.
+  escalate(edit climber, edit @feed, name, now)
+  _ = end_rest(edit climber, edit @feed, edit @unsaved, name, now)
   if climber.bring_check_forward(now) { mark_unsaved(edit @unsaved, name) }
   if climber.needs_challenge(now) { climber.issue_challenge(packet.random_nonce(), now) }
   if edit @contacts.get(name) is some(contact) { contact.last_sent = none }

@@ -14,6 +14,7 @@ type Action =
   | remove(Who)
   | allow(Who, Pauses)
   | wake(Who)
+  | check(Who)
   | prepare(Who)
   | deliver(Who)
   | request(Who, Pauses)
@@ -103,6 +104,9 @@ fn Model.apply(edit self, action: Action) {
     :wake(who) | :end_rest(who) => if edit @climbers.get(who) is some(climber) {
       if climber.is_resting { climber.due = @now }
     }
+    :check(who) => if edit @climbers.get(who) is some(climber) {
+      climber.due = min(climber.due, @now)
+    }
     :replay_earlier(_) => {}
     :pass(pauses) => for _ in 0..pauses {
       @now += pause
@@ -161,6 +165,8 @@ fn check_against_model(actions: [Action]) {
         some(false) => "error not_resting\n"
         none => "error unknown_name\n"
       }
+      :check(who) => expect ask("check {who.name}")
+        == if before.has(who) { "ok\n" } else { "error unknown_name\n" }
       :pass(pauses) => wait(1s * (pause * pauses))
       :crash => {
         kill()
@@ -247,6 +253,32 @@ test "a long day: replays, a recovery, a crash in an emergency and a name that's
     :register(:ann),
     :deliver(:ann),
     :pass(2),
+  ]))
+}
+
+test "an avalanche: checks that are called for early, twice, in an alarm and in a rest" {
+  with_server(() => check_against_model([
+    :register(:ann),
+    :register(:bo),
+    :allow(:bo, 5),
+    :prepare(:ann),
+    :deliver(:ann),
+    :prepare(:bo),
+    :request(:bo, 5),
+    :pass(1),
+    :check(:ann),
+    :deliver(:ann),
+    :prepare(:ann),
+    :pass(1),
+    :check(:ann),
+    :deliver(:ann),
+    :check(:bo),
+    :request(:bo, 5),
+    :crash,
+    :pass(2),
+    :check(:bo),
+    :pass(5),
+    :pass(1),
   ]))
 }
 

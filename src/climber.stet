@@ -317,8 +317,26 @@ pub fn Climber.end_rest(edit self, now: Moment) -> Bool {
 
 // ## Calling for a check
 
+// What calling for a check at `now` makes of a climber. One is due, and has a challenge, which is
+// new unless there was a current one. They aren't resting, and no step is taken early.
+pub spec fn Climber.is_called(self, before: Climber, now: Moment) -> Bool {
+  @has_terms_of(before)
+    and @due == min(before.due, now)
+    and @grant == (if now < before.due { none } else { before.grant })
+    and @stage
+      == (if before.as_of(now).stage is :resting { Stage.ok } else { before.as_of(now).stage })
+    and if before.current_challenge(now) is none {
+      @challenge?.issued == now
+    } else {
+      @challenge == before.challenge
+    }
+}
+
 // Returns false if nothing changes. A rest has to be ended first, so that its end is announced.
 pub fn Climber.bring_check_forward(edit self, now: Moment) -> Bool {
+  claim result == (old @stage is not :resting and now < old @due)
+  claim self == if result { Climber { ..old self, due: now, grant: none } } else { old self }
+
   // Moving a check that's already due would put off the steps.
   if @stage is :resting or now >= @due { return false }
   @due = now

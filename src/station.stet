@@ -64,9 +64,15 @@ pub type Station {
   claim every name, climber in @climbers { @feed.stage_told(name) == climber.stage }
 
   // These each claim just what they announce, and nothing else announces anything.
-  claim every method except [register, remove, wake, tick, receive_answer, receive_wake] {
-    @feed.history == old @feed.history
-  }
+  claim every method except [
+    register,
+    remove,
+    wake,
+    call_for_check,
+    tick,
+    receive_answer,
+    receive_wake,
+  ] { @feed.history == old @feed.history }
 
   // Each challenge's nonce is random bytes that were drawn just for it.
   claim every method {
@@ -99,9 +105,9 @@ pub type Station {
     identical(@unsaved_grants, old @unsaved_grants)
   }
 
-  // Nothing but a removal, an answer or ending a rest can forget a climber or move their deadlines.
-  // `allow` claims to change just the allowance.
-  claim every method except [remove, allow, wake, receive_answer, receive_wake] {
+  // Nothing but a removal, an answer, ending a rest or calling for a check can forget a climber or
+  // move their deadlines. `allow` claims to change just the allowance.
+  claim every method except [remove, allow, wake, call_for_check, receive_answer, receive_wake] {
     every name, climber in old @climbers { @record_of(name) == climber.record() }
   }
 
@@ -337,6 +343,11 @@ fn end_rest(
   name: Name,
   now: Moment,
 ) -> Bool {
+  claim every other: Name {
+    feed.stage_told(other)
+      == if result and other == name { Stage.ok } else { (old feed).stage_told(other) }
+  }
+
   if not climber.end_rest(now) { return false }
   climber.issue_challenge(packet.random_nonce(), now)
   announce(edit feed, now, name, :rest_over)
@@ -347,11 +358,50 @@ fn end_rest(
 // Brings the climber's next check forward to now, which ends any rest. If it's already due, its
 // challenge is just sent again, since a new one would void an answer that's on its way.
 pub fn Station.call_for_check(edit self, name: Name, now: Moment) -> Refusal? {
+  claim match (old @climbers).get(name) {
+    some(before) =>
+      result is none and @climbers.get(name) is some(after) and after.is_called(before, now)
+    none => result is some(:unknown_name) and identical(self, old self)
+  }
+
+  // The challenge is next in line to be sent, to the same address as before.
+  claim @contacts.get(name)
+    == (old @contacts).get(name).map(known => Contact { address: known.address })
+  claim if @climbers.get(name) is some(after)
+      and @contacts.get(name) is some(contact)
+      and now < now + 1s {
+    needs_sending(after, contact, now)
+  }
+
+  // Nothing is announced but the end of a rest, and the steps that had already come due.
+  claim @feed.history
+    == old @feed.history
+      + if (old self).is_resting(name, now) {
+        [Announcement { at: now, name, event: :rest_over }]
+      } else {
+        (old self).steps_due(name, now)
+      }
+
+  claim @changes_only(name, since: old self)
+
+  // It puts off no emergency and ends no alarm. Nor does it raise a false one: the climber has half
+  // an interval to answer a new check, and an answer that's on its way still counts.
+  claim if (old @climbers).get(name) is some(before) and @climbers.get(name) is some(after) {
+    after.deadline(:emergency) <= before.deadline(:emergency)
+      and after.stage.missed_replies >= before.stage.missed_replies
+      and after.deadline(:overdue) >= min(before.deadline(:overdue), now + before.interval / 2)
+      and every call: Packet {
+        if before.is_answered_by(call, now) { after.is_answered_by(call, now) }
+      }
+  }
+
   edit climber = @climbers.get(name) else return :unknown_name
 
   // A rest may have run out since the last tick, and there's no challenge until that's announced.
   escalate(edit climber, edit @feed, name, now)
+  prove @feed.stage_told(name) == climber.stage
   _ = end_rest(edit climber, edit @feed, edit @unsaved, name, now)
+  prove @feed.stage_told(name) == climber.stage
   if climber.bring_check_forward(now) { mark_unsaved(edit @unsaved, name) }
   if climber.needs_challenge(now) { climber.issue_challenge(packet.random_nonce(), now) }
   if edit @contacts.get(name) is some(contact) { contact.last_sent = none }

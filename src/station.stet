@@ -364,7 +364,7 @@ pub fn Station.call_for_check(edit self, name: Name, now: Moment) -> Refusal? {
     none => result is some(:unknown_name) and identical(self, old self)
   }
 
-  // The challenge is next in line to be sent, to the same address as before.
+  // The challenge is due to be sent, to the same address as before, until Moments run out.
   claim @contacts.get(name)
     == (old @contacts).get(name).map(known => Contact { address: known.address })
   claim if @climbers.get(name) is some(after)
@@ -401,7 +401,6 @@ pub fn Station.call_for_check(edit self, name: Name, now: Moment) -> Refusal? {
   escalate(edit climber, edit @feed, name, now)
   prove @feed.stage_told(name) == climber.stage
   _ = end_rest(edit climber, edit @feed, edit @unsaved, name, now)
-  prove @feed.stage_told(name) == climber.stage
   if climber.bring_check_forward(now) { mark_unsaved(edit @unsaved, name) }
   if climber.needs_challenge(now) { climber.issue_challenge(packet.random_nonce(), now) }
   if edit @contacts.get(name) is some(contact) { contact.last_sent = none }

@@ -1,6 +1,6 @@
 # Climber Check Call Monitor
 
-A base station for climbers whose devices check in over UDP. For each check it sends a new random challenge, which the device answers with a code made from its secret. Missed replies move a climber from overdue to warning to emergency, and each step is announced to the coordinators, who connect over TCP. A replayed, duplicated or stale call never puts off an emergency. A climber who needs to sleep can ask for a rest, within a limit that a coordinator sets.
+A base station for climbers whose devices check in over UDP. For each check it sends a new random challenge, which the device answers with a code made from its secret. Missed replies move a climber from overdue to warning to emergency, and each step is announced to the coordinators, who connect over TCP. A replayed, duplicated or stale call never puts off an emergency. A climber who needs to sleep can ask for a rest, within a limit that a coordinator sets. After an avalanche, a coordinator can call for a check at once.
 
 ## Running it
 Build it with `stet build`. Then, in bash:
@@ -38,6 +38,12 @@ An answer may ask for a rest. The grant is the smaller of the request and the cl
 
 Allowances and rests survive a restart, and the downtime counts. **If a crash loses an early ending that wasn't yet saved, the rest comes back with its old end,** and no alarm is raised until then. So after a restart, look for `resting` climbers who should be awake.
 
+`check` brings a climber's next check forward to now. It's an ordinary check, so the table above counts from then, and the call isn't announced. `status` shows the earlier EMERGENCY_AT, which moves on when the answer comes.
+- **It ends a rest,** as `wake` does, and `rest_over` is announced.
+- **If a check is already due,** no deadline moves, and the waiting challenge is sent again. Its answer may have been made before your call, so for a fresh sign of life, call again once it has come.
+- **If the climber hasn't answered since the server started,** their address isn't known, and their device gets the challenge by its next hello.
+- **If a crash loses a call that wasn't yet saved,** the old deadlines come back. So after a restart, repeat any that didn't get `ok`.
+
 ## Devices
 A datagram has this layout:
 
@@ -54,7 +60,7 @@ A device needs no clock and no memory, just a timer. demo/device.py is one, whic
 - **It answers each challenge** whose code is right, by sending the same nonce back in an answer.
 - **It sends a hello** when it starts, and at least four times an interval. If a challenge is waiting, the server replies with it. That's how a device is found at first, after it changes address and after the server restarts. A hello is never a sign of life.
 
-The server sends each challenge to where the last counted answer came from. Until it's answered, it's sent again every tenth of an interval, or every minute if that's sooner.
+The server sends each challenge to where the last counted answer came from. Until it's answered, it's sent again every tenth of an interval, or every minute if that's sooner. A coordinator can call for a check, so a challenge may come at any time.
 
 To rest, a device also has to remember one nonce.
 - **It sends `R` in place of an answer,** with the challenge's nonce and the seconds that it wants. That counts exactly when an answer would.
@@ -77,6 +83,7 @@ A command is one line. Its reply ends with a line that's `ok`, `unsaved` or `err
 | `allow NAME SECONDS` | Sets the climber's longest rest, from 0 to 86400. It's 0 at first, and a change doesn't affect a rest under way |
 | `allow NAME` | Replies `allowance SECONDS` |
 | `wake NAME` | Ends the climber's rest at once |
+| `check NAME` | Brings the climber's next check forward to now, and sends its challenge at once. That ends any rest |
 | `status` | Lists `climber NAME STAGE SECONDS EMERGENCY_AT` for everyone. If the stage is `resting`, `UNTIL` follows |
 | `history` | Lists the latest 100,000 announcements since the server started, after `lost N` if there were more |
 | `watch` | Replies as `status` does, and then sends each announcement. The connection takes no more commands |
@@ -102,12 +109,17 @@ Most of these are about one call to the station, for any state, packet and time.
 - Each nonce is 16 random bytes, drawn just for its challenge.
 - Only current challenges are handed out: for a hello exactly when it's signed with the climber's secret, and to the last counted answer's address whenever a send is due. Sending them, and how often, is only tested.
 - A new name is accepted while there are fewer than 10,000 climbers, with its first check due at once. Repeating a registration changes nothing. A registration or a removal leaves everyone else as they were.
-- Nothing but a removal can forget a climber, and nothing but a call that counts can make their deadlines later. Only ending a rest makes them earlier.
+- Nothing but a removal can forget a climber, and nothing but a call that counts can make their deadlines later. Only ending a rest or calling for a check makes them earlier.
+
+**Calling for a check**
+- For any known name, it leaves a check due and a current challenge, which is due to be sent if the device's address is known. A check that wasn't due is due now, and any rest is over. One that was due keeps its deadlines, and its challenge if that's still current.
+- It never puts off an emergency or ends an alarm. The climber has half an interval to answer a new check, and an answer that would have counted still does.
+- It announces nothing but the end of a rest, and steps that had already come due. It changes no secret, interval, allowance or address, and nothing about anyone else.
 
 **Rests**
 - Only a request that counts starts a rest. It's granted as "Timing" says, so it's never longer than the request or the allowance. A new climber's allowance is 0, and setting it changes nothing else.
 - While a rest is running, no tick, answer or request changes the climber or announces anything about them. The first tick at or after its end ends it.
-- A running rest is ended early by `wake`, or by a `W` that's signed and has the nonce that began it. A check is then due at once. Any other `wake` or `W` changes nothing.
+- A running rest is ended early by `wake`, by `check`, or by a `W` that's signed and has the nonce that began it. A check is then due at once. Any other `wake` or `W` changes nothing.
 - A `G` is made only for the climber's present grant, before their next check is due, and once the store has confirmed a change that holds that grant. In that time, a signed `R` gets one exactly when it has that nonce, whatever else is unsaved. That each `G` is sent, and to the right address, is only tested.
 
 **Announcements**
@@ -123,12 +135,12 @@ Most of these are about one call to the station, for any state, packet and time.
 - The core that raises and sends the alarms makes no call to a file, even in a library. That it doesn't wait for the log is only tested, and warnings from Stet's runtime don't go through its queue.
 
 **Logins and secrets**
-- Only a coordinator's connection registers, removes, wakes or lists climbers, or sets or reads an allowance, and it can't reach the station until Stet's library has accepted its token.
+- Only a coordinator's connection registers, removes, wakes or lists climbers, calls for a check, or sets or reads an allowance, and it can't reach the station until Stet's library has accepted its token.
 - Its commands can't read the store or any file, and the standings, allowances and announcements that they can read would be the same if everyone had other secrets. The reply to a repeated registration depends on the secret only by whether it's the very same one. This doesn't cover how long a reply takes, or the log. A device's challenges and grants are signed with its secret, and HMAC is what keeps that hidden.
 
 ## What's only tested
-- On a simulated network, disk and clock: the packet layout, that ticks happen, that challenges reach devices and steps reach the coordinators and the log, heartbeats, the wording of replies, that the log shows no secret, and restarts, power cuts, failing disks, changes of date and data from before there were rests. Generated runs of registrations, removals, answers, rests, early endings, replays, pauses and crashes are compared with a plain model, in src/main.tests.
-- On the built program, by the scripts in test/ and slow/: that steps come on time in a flood of junk and replays, with 10,000 climbers, and while the disk or the log hangs. They allow a second, and it's usually about a tenth or less. Also that 10,000 rests outlast a crash, that a grant waits for a slow sync, and that a shutdown saves what it can, and ends even if a disk hangs.
+- On a simulated network, disk and clock: the packet layout, that ticks happen, that challenges reach devices and steps reach the coordinators and the log, heartbeats, the wording of replies, that the log shows no secret, and restarts, power cuts, failing disks, changes of date and data from before there were rests. Generated runs of registrations, removals, answers, rests, early endings, calls for a check, replays, pauses and crashes are compared with a plain model, in src/main.tests.
+- On the built program, by the scripts in test/ and slow/: that steps come on time in a flood of junk and replays, with 10,000 climbers, and while the disk or the log hangs. They allow a second, and it's usually about a tenth or less. Also that 10,000 rests outlast a crash, that 10,000 calls for a check reach their devices and outlast one too, that a grant waits for a slow sync, and that a shutdown saves what it can, and ends even if a disk hangs.
 
 ## What's checked at run time
 That a reader asks only for announcements that exist. A bug there would end the process.

@@ -46,8 +46,13 @@ fn handle_datagram(socket: net.Socket, bytes: [u8], sender: net.Peer) {
   }
 }
 
+// On a busy machine the process can be paused for longer than the wait, which then runs out before
+// the send is even tried. So it's split between two tries.
 fn reply(socket: net.Socket, sender: net.Peer, sent: Packet) {
-  _ = tasks.limit_waits(max_reply_wait, () => Udp.reply(socket, sender, sent.bytes()))
+  for _ in 0..2 {
+    outcome = tasks.limit_waits(max_reply_wait / 2, () => Udp.reply(socket, sender, sent.bytes()))
+    if outcome is not :timed_out { return }
+  }
 }
 
 // A send that fails is like one that's lost, and is made good by the next resend.

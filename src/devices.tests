@@ -140,3 +140,13 @@ test "a removed climber's device is sent nothing more" {
     expect call("ann", hello("ann"), limit: 2m) is none
   })
 }
+
+test "a reply whose wait runs out is tried once more, and then dropped" {
+  with_server(() => {
+    register("ann")
+    timeouts = each(1, 2)
+    for _ in 0..timeouts { Udp.reply.answer_next(:timed_out) }
+    expect (call("ann", hello("ann")) is none) == (timeouts == 2)
+    expect call("ann", hello("ann"))?.kind is some(:challenge)
+  })
+}

@@ -95,48 +95,48 @@ A command is one line. Its reply ends with a line that's `ok`, `unsaved` or `err
 - The reasons are `bad_name`, `bad_interval`, `bad_secret`, `bad_allowance`, `name_taken`, `unknown_name`, `not_resting` and `full` (at 10,000 climbers). After `login_first`, `bad_token`, `try_later` or `bad_command`, the connection is closed.
 
 ## What's proved
-Most of these are about one call to the station, for any state, packet and time. That the tasks make those calls, at the right time and with what really arrived, is only tested.
+Most of these are about the *station*, the part of the server that keeps the climbers in memory. They say what it does with one *call* (a datagram from a device), one command or one *tick* of its timer, in any state and at any time. That it's given each of those promptly and as it really arrived, and that its replies are sent, is only tested. A crash can undo whatever isn't yet saved.
 
 **Answers**
 - A call counts exactly when it's an answer or a request, for the climber's current, unexpired challenge, with the right code. After that, nothing counts until there's a new challenge.
-- The deadlines that it sets don't depend on when it arrived, and it leaves the climber `ok` or `resting`. If they were `ok` and it came within half an interval of the check, nothing is announced but a rest that it begins.
-- Any other answer or request does only what time would have done without it. It moves no deadline, ends no alarm, raises none early, doesn't use up the challenge and doesn't change where challenges go. A hello can only read, and no call touches another climber.
+- A call that counts sets the same deadlines whenever it arrives, and leaves the climber `ok` or `resting`. If they were `ok` and it came within half an interval of the check, nothing is announced but a rest that it begins.
+- Any other answer or request does only what time would have done without it. It moves no deadline, ends no alarm, raises none early, doesn't use up the challenge and doesn't change where challenges go. A hello changes nothing, and no call touches another climber.
 - No datagram can make the code that parses it or checks it panic.
 - That an old answer doesn't fit a new challenge rests on the system's random bytes, and that nobody can forge one rests on HMAC. That the code covers the kind, the nonce, the seconds and the name is only tested. Stet's HMAC hasn't been reviewed by a cryptographer.
 
 **Checks and steps**
 - After a tick, every climber has reached each stage whose time in the table above has come, and took no step early. Each check that's due has a challenge, and one that was still current is left alone.
 - Each nonce is 16 random bytes, drawn just for its challenge.
-- Only current challenges are handed out: for a hello exactly when it's signed with the climber's secret, and to the last counted answer's address whenever a send is due. Sending them, and how often, is only tested.
+- Only current challenges are handed out. A hello gets the waiting one exactly when it's signed with the climber's secret. Whenever one is due to be sent, it's addressed to where the last counted answer came from. That it isn't sent too often is only tested.
 - A new name is accepted while there are fewer than 10,000 climbers, with its first check due at once. Repeating a registration changes nothing. A registration or a removal leaves everyone else as they were.
-- Nothing but a removal can forget a climber, and nothing but a call that counts can make their deadlines later. Only ending a rest or calling for a check makes them earlier.
+- While the server runs, nothing but a removal can forget a climber, and nothing but a call that counts can make their deadlines later. Only ending a rest or calling for a check makes them earlier.
 
 **Calling for a check**
-- For any known name, it leaves a check due and a current challenge, which is due to be sent if the device's address is known. A check that wasn't due is due now, and any rest is over. One that was due keeps its deadlines, and its challenge if that's still current.
-- It never puts off an emergency or ends an alarm. The climber has half an interval to answer a new check, and an answer that would have counted still does.
+- After `check`, the climber has a check due and a current challenge, and any rest is over. The challenge is ready to send if the device's address is known. A check that wasn't yet due counts from now. One that was already due keeps its deadlines, and its challenge if that's still current.
+- It never puts off an emergency or ends an alarm. The climber has half an interval to answer a new check, counted from the command and not from when their device hears of it. An answer or a request that would have counted still does.
 - It announces nothing but the end of a rest, and steps that had already come due. It changes no secret, interval, allowance or address, and nothing about anyone else.
 
 **Rests**
 - Only a request that counts starts a rest. It's granted as "Timing" says, so it's never longer than the request or the allowance. A new climber's allowance is 0, and setting it changes nothing else.
 - While a rest is running, no tick, answer or request changes the climber or announces anything about them. The first tick at or after its end ends it.
 - A running rest is ended early by `wake`, by `check`, or by a `W` that's signed and has the nonce that began it. A check is then due at once. Any other `wake` or `W` changes nothing.
-- A `G` is made only for the climber's present grant, before their next check is due, and once the store has confirmed a change that holds that grant. In that time, a signed `R` gets one exactly when it has that nonce, whatever else is unsaved. That each `G` is sent, and to the right address, is only tested.
+- A `G` is made only for the climber's present grant, from when that's saved until their next check is due. In that time, a signed `R` gets one exactly when it has the grant's nonce, even if other changes are unsaved. That each `G` goes to the right address is only tested.
 
 **Announcements**
-- The station announces each registration, step, recovery, rest, end of a rest and removal once and in order, and nothing else. So the announcements always add up to each climber's real stage, and the standings list everyone at that stage.
-- A reader gets them in order, and loses some only by falling more than 100,000 behind. A watcher's reads carry on from the standings that they were sent, and neither those nor the history's or the log's skip or repeat a batch. That readers are woken, and that each standing and announcement becomes the right line, is only tested.
+- The station announces each registration, step, recovery, rest, end of a rest and removal once and in order, and nothing else. So the announcements always add up to each climber's real stage, and the list behind `status` and `watch` has everyone at that stage.
+- `watch`, `history` and the log read the announcements in order. They repeat none, and skip some only by falling more than 100,000 behind. A watcher's begin just after the list that they were sent. That each keeps reading up to the latest one, and writes the right lines, is only tested.
 
 **Restarts**
-- A climber who's added, changed or removed stays unsaved until the store has confirmed a change that holds their present record. A coordinator is told `ok` only once the station has them as saved. That a save is ever made is only tested.
-- A station that's made from the store's rows has just those climbers, with the saved deadlines, allowances and grants, at the stage that those give, and with no old challenge. A saved rest that's still running goes on, and is announced again. What the store keeps through a crash is taken on trust from Stet's library.
-- The clock that deadlines are measured on starts no earlier than the saved reading that it's given, plus the downtime that the machine's clock shows. It then moves on by at least the time that has passed, whatever the machine's date does. Saving and loading that reading is only tested, and so is that the clock doesn't run ahead. Time that the machine spends asleep isn't covered, as NOTES.md explains.
+- A climber who's added, changed or removed counts as saved only once the store has confirmed their latest state. The code that waits for that replies `ok` only then. That every command which changes a climber uses this wait, and that a save is ever made, is only tested.
+- Given the saved records, the station starts with just those climbers, and their saved deadlines, allowances and grants. Each is at the stage that those give, with no old challenge. A saved rest that's still running goes on, and is announced again. That it's given the records just as they were saved is only tested. What the store keeps through a crash is taken on trust from Stet's library.
+- Deadlines are measured on the server's own clock. That starts no earlier than its saved reading, plus the downtime that the machine's clock shows. It then moves on by at least the time that has passed, whatever the machine's date does. Saving and loading that reading is only tested, and so is that the clock doesn't run ahead. Time that the machine spends asleep isn't covered, as NOTES.md explains.
 
 **A disk that hangs**
-- The core that raises and sends the alarms makes no call to a file, even in a library. That it doesn't wait for the log is only tested, and warnings from Stet's runtime don't go through its queue.
+- The code that raises and sends the alarms never uses a file, even through a library. That a save or a log that hangs can't hold it up is only tested. Warnings from Stet's runtime go straight to the log, so those aren't covered.
 
 **Logins and secrets**
 - Only a coordinator's connection registers, removes, wakes or lists climbers, calls for a check, or sets or reads an allowance, and it can't reach the station until Stet's library has accepted its token.
-- Its commands can't read the store or any file, and the standings, allowances and announcements that they can read would be the same if everyone had other secrets. The reply to a repeated registration depends on the secret only by whether it's the very same one. This doesn't cover how long a reply takes, or the log. A device's challenges and grants are signed with its secret, and HMAC is what keeps that hidden.
+- Its commands can't read the store or any file, and the lists, allowances and announcements that they can read would be the same if everyone had other secrets. The reply to a repeated registration depends on the secret only by whether it's the very same one. This doesn't cover how long a reply takes, or the log. A device's challenges and grants are signed with its secret, and HMAC is what keeps that hidden.
 
 ## What's only tested
 - On a simulated network, disk and clock: the packet layout, that ticks happen, that challenges reach devices and steps reach the coordinators and the log, heartbeats, the wording of replies, that the log shows no secret, and restarts, power cuts, failing disks, changes of date and data from before there were rests. Generated runs of registrations, removals, answers, rests, early endings, calls for a check, replays, pauses and crashes are compared with a plain model, in src/main.tests.

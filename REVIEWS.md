@@ -31,7 +31,7 @@ Each of these was seen, and could hurt a climber. The first four aren't spelled 
 4. **A copy of an answer that arrives first diverts the next challenge.** After a copy came from another address, `check` replied `ok` and the challenge went there. The real device had to wait for its own hello.
 5. **After a restart, `check` replies `ok` but sends nothing** to a climber who hasn't answered since, which includes everyone whose rest began before it. With a 30-minute interval, the next hello can take 7.5 minutes. Should addresses be saved?
 6. **A crash undoes an unsaved `W` or `check`.** With saves failing, a climber woke, went silent and reached `emergency`. After a crash they were `resting` again, for eight hours. `W` has no reply, so nobody had been told `unsaved` for it. Should watchers be told that saves are failing?
-7. **Data that's cut short after a crash loses climbers.** With the last quarter of the records cut off, the server started with three of eight, and logged one line. After a clean shutdown, the same cut is refused with exit code 4.
+7. **Data that's cut short after a crash loses climbers.** With the last quarter of the file's contents cut off, the server started with three of eight, and logged one line. After a clean shutdown, the same cut is refused with exit code 4.
 8. **A clock that's set back can put off an emergency.** In simulation, a silent climber with a one-minute interval was still `ok` after half an hour's downtime during which the clock went back an hour. So was one whose clock went back an hour and then jumped on by half an hour, as after a sleep.
 
 ### What else was tried

@@ -7,6 +7,7 @@ import shutil
 import socket
 import subprocess
 import sys
+import threading
 import time
 
 PORT = int(os.environ["PORT"])
@@ -97,6 +98,32 @@ def check_in(name):
         answer = signed(b"A", challenge[5:21], name)
         device.sendto(answer, ADDRESS)
         return answer
+
+
+@contextlib.contextmanager
+def answering(desk, name, interval):
+    """Registers a climber whose device answers every challenge at once, and checks at the end that
+    no alarm was raised about them."""
+    done = threading.Event()
+
+    def keep_answering():
+        with socket.socket(type=socket.SOCK_DGRAM) as device:
+            device.settimeout(interval / 4)
+            while not done.is_set():
+                device.sendto(signed(b"H", bytes(16), name), ADDRESS)
+                with contextlib.suppress(socket.timeout):
+                    device.sendto(signed(b"A", device.recv(128)[5:21], name), ADDRESS)
+
+    thread = threading.Thread(target=keep_answering)
+    thread.start()
+    try:
+        assert desk.register(name, interval) == "ok"
+        yield
+        events = [line.split()[2] for line in desk.ask("history") if f" {name} " in line]
+        assert events == ["registered"], events
+    finally:
+        done.set()
+        thread.join()
 
 
 def expect_steps(watcher, name, due, interval):

@@ -40,6 +40,11 @@ claim never uses Base.wake except [coordinator.handle_connection]
 claim never uses Base.call_for_check except [coordinator.handle_connection]
 claim never uses Base.standings except [coordinator.handle_connection]
 
+// The runtime reports a datagram that's too large for a receive straight to the log, which may
+// hang. So every receive takes the most that UDP's length field can give.
+claim before Udp.receive(_, _, max_bytes) { max_bytes >= u16.max_value() }
+claim never uses Udp.receive_now
+
 const max_shutdown_wait = 10s
 
 data Options is cli.Cli {

@@ -7,7 +7,7 @@
 ## Rules that must always hold
 1. Only my device's correct answer to my current challenge counts as a sign of life, and it counts once. A request for a rest is such an answer. Ending a rest isn't.
 2. No replayed, duplicated, stale or forged call pushes back my emergency deadline. Nor does an answer that was held up gain me any time by arriving late.
-3. If I go quiet, I become overdue, then a warning, then an emergency, each on time, whether the server hears nothing or is flooded with junk.
+3. If I go quiet, I become overdue, then a warning, then an emergency, each on time, whether the server hears nothing or is flooded with junk, and even while the log hangs.
 4. The coordinator is told of each step, and of each rest and its end, in order, and one who connects later learns where everyone stands.
 5. If my answer to each check reaches the server within half an interval, no alarm is raised about me.
 6. A restart, a failing disk or a clock that's set back doesn't make the server forget my confirmed registration or put off my emergency, but for the limits below.
@@ -33,7 +33,7 @@ The limits of those rules:
 - If the machine's clock jumps forward by more than it has been set back, the rest counts as time that has passed. It can cut a rest short, or raise a false alarm, which the next answer ends.
 - Times are shown as the machine's clock now reads, so setting it back also moves those in the history.
 - A flood that fills the link can crowd out real answers. That raises alarms, and never hides one.
-- A log that hangs stops no alarm, though it may lose lines. It stops saves as soon as the store has something to log, and changes are then `unsaved`.
+- A log that hangs may lose lines. It stops saves as soon as the store has something to log, and changes are then `unsaved`.
 - A shutdown gives the last save and the log ten seconds. Then the server exits with 1, and what wasn't saved is lost, as in a crash.
 - An emergency is announced once. The checks go on until the climber answers or is removed.
 - The timer ticks ten times a second, so each check may start up to a tenth of a second after it's due.

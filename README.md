@@ -132,7 +132,7 @@ Most of these are about the *station*, the part of the server that keeps the cli
 - Deadlines are measured on the server's own clock. That starts no earlier than its saved reading, plus the downtime that the machine's clock shows. It then moves on by at least the time that has passed, whatever the machine's date does. Saving and loading that reading is only tested, and so is that the clock doesn't run ahead. Time that the machine spends asleep isn't covered, as NOTES.md explains.
 
 **A disk that hangs**
-- The code that raises and sends the alarms never uses a file, even through a library. That a save or a log that hangs can't hold it up is only tested. Warnings from Stet's runtime go straight to the log, so those aren't covered.
+- The code that raises and sends the alarms never uses a file, even through a library. That a save or a log that hangs can't hold it up is only tested. Warnings from Stet's runtime go straight to the log, so those aren't covered, but for one: no datagram is too large for the server to receive, so the runtime never has to warn of dropping it.
 
 **Logins and secrets**
 - Only a coordinator's connection registers, removes, wakes or lists climbers, calls for a check, or sets or reads an allowance, and it can't reach the station until Stet's library has accepted its token.
@@ -140,7 +140,7 @@ Most of these are about the *station*, the part of the server that keeps the cli
 
 ## What's only tested
 - On a simulated network, disk and clock: the packet layout, that ticks happen, that challenges reach devices and steps reach the coordinators and the log, heartbeats, the wording of replies, that the log shows no secret, and restarts, power cuts, failing disks, changes of date and data from before there were rests. Generated runs of registrations, removals, answers, rests, early endings, calls for a check, replays, pauses and crashes are compared with a plain model, in src/main.tests.
-- On the built program, by the scripts in test/ and slow/: that steps come on time in a flood of junk and replays, with 10,000 climbers, and while the disk or the log hangs. They allow a second, and it's usually about a tenth or less. Also that 10,000 rests outlast a crash, that 10,000 calls for a check reach their devices and outlast one too, that a grant waits for a slow sync, and that a shutdown saves what it can, and ends even if a disk hangs.
+- On the built program, by the scripts in test/ and slow/: that steps come on time in a flood of junk and replays, with 10,000 climbers, and while the disk or the log hangs, even if junk of many kinds and sizes arrives while the log does. They allow a second, and it's usually about a tenth or less. Also that 10,000 rests outlast a crash, that 10,000 calls for a check reach their devices and outlast one too, that a grant waits for a slow sync, and that a shutdown saves what it can, and ends even if a disk hangs.
 
 ## What's checked at run time
 That a reader asks only for announcements that exist. A bug there would end the process.

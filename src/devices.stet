@@ -10,13 +10,17 @@ const send_gap = 100ms
 // A reply to a call is dropped if the link is this backed up, so that answers are still read.
 const max_reply_wait = 5ms
 
+// Junk is received whole, since the runtime would log that it had dropped it.
+const max_datagram_size = 65_535
+
 pub fn keep_receiving(socket: net.Socket) {
   var bytes = List<u8>()
+  bytes.reserve(max_datagram_size + 1)  // A receive is twice as fast with room to spare.
 
   // In a flood a receive never has to wait, so this yields to let the timers run.
   while tasks.yield_now() {
     bytes.clear()
-    match Udp.receive(socket, edit bytes, packet.max_size) {
+    match Udp.receive(socket, edit bytes, max_datagram_size) {
       :ok(_, sender) => handle_datagram(socket, bytes, sender)
       :refused | :timed_out => {}
       :canceled => return

@@ -19,7 +19,7 @@ const seconds_size = 4
 const code_size = 32
 const nonce_at = magic.size + 1
 const nonce_end = nonce_at + nonce_size
-pub const max_size = nonce_end + seconds_size + terms.max_name_size + code_size
+const max_size = nonce_end + seconds_size + terms.max_name_size + code_size
 
 pub type Kind =
   | hello                  // A device asks for its current challenge. The nonce means nothing.
@@ -77,7 +77,7 @@ pub fn Packet.bytes(self) -> List<u8> { signed_part(@kind, @nonce, @name) + @cod
 // This only reads the layout. It doesn't check the code.
 pub fn parse(bytes: [u8]) -> Packet? {
   code_at = bytes.size - code_size
-  if code_at < nonce_end or not bytes.starts_with(magic) { return none }
+  if code_at < nonce_end or bytes.size > max_size or not bytes.starts_with(magic) { return none }
   (kind, name_at) = match bytes[magic.size] {
     'H' => (Kind.hello, nonce_end)
     'C' => (Kind.challenge, nonce_end)

@@ -1,9 +1,9 @@
 // README.md's rule for how a device ends a rest, played against the whole server. Times count from
 // the registration, as in `at(3)`.
-import server/scenarios { close, kill, set_disk_fault, start }
+import server/scenarios { close, kill, set_disk_fault, start, wait }
 import ./packet { Nonce }
-import ./scenes { call, hello, news, signed, watch, with_server }
-import ./timeline { nonce_for, request, set_out, wait_until }
+import ./scenes { call, hello, news, signed, stage_of, watch, with_server }
+import ./timeline { nonce_for, request, restart, set_out, wait_until }
 
 with scenarios
 
@@ -88,5 +88,55 @@ test "a device ends its rest again when a crash has brought it back" {
     start([])
     expect watch("desk").starts_with("climber quin resting ")
     expect_steps_from(5s, device, interval: 4s)
+  })
+}
+
+// Why a device takes its rest to be over. One that gives up has had its request held up.
+type Reason = wakes | gives_up | hears_old_challenge
+
+type Mishap =
+  | old_challenge
+  | own_challenge
+  | current_challenge
+  | late_request
+  | hello_gets_through
+  | disk_fills
+  | crash
+
+type Mishaps = List<Mishap> where it.size <= 10
+
+test "once a device has left a rest, its next hello to get through leaves the climber watched" (
+  reason: Reason,
+  mishaps: Mishaps,
+) {
+  with_server(() => {
+    (first, second) = two_challenges(4)
+    var device = Device { name: "pam", nonce: second }
+    if reason is not :gives_up { expect request("pam", second, 28_800) == 28_800 }
+
+    // All that the device sends is lost, unless it's delivered here.
+    _ = if reason is :hears_old_challenge {
+      device.hear_challenge(first)
+    } else {
+      device.leave_rest()
+    }
+
+    for mishap in mishaps {
+      match mishap {
+        :old_challenge => _ = device.hear_challenge(first)
+        :own_challenge => _ = device.hear_challenge(second)
+        :current_challenge => if call("asker", hello("pam")) is some(challenge) {
+          _ = device.hear_challenge(challenge.nonce)
+        }
+        :late_request => deliver([signed(:request(28_800), second, "pam")])
+        :hello_gets_through => deliver(device.say_hello())
+        :disk_fills => set_disk_fault(:full)
+        :crash => restart()
+      }
+    }
+
+    deliver(device.say_hello())
+    wait(10.1s)
+    expect stage_of("pam") == "emergency"
   })
 }

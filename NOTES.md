@@ -1,6 +1,7 @@
 # Notes
 
 ## Open questions about the spec
+- **Should a device go on sending a rest's `W` even after it asks for another?** Its rule is to stop then. But if every `W` so far was lost, and the new request answers a replayed challenge, the server ignores the request and the old rest runs on, against rule 12. README.md has the rule as it was given, with this as a limit. Repeating each `W` for a day would close the gap with no change to the server, but a device would have to remember several nonces.
 - **Should `check` end a rest?** The ticket doesn't say. Here it does, just as `wake` would, since a resting climber may be under the avalanche too. The call isn't announced, but `rest_over` is, by rule 4. A climber who sleeps through it raises the usual alarms.
 - **What should `check` do if a check is already due?** Moving that to now would put off the steps (rule 3), and a new nonce would void an answer on its way (rule 5). So here the deadlines and the challenge stay, the challenge is sent again at once, and the reply is `ok`. Its answer may then have been made before the call.
 
@@ -16,9 +17,11 @@
 9. My device is told of a grant only once that's on disk, and not at all if my next check has fallen due by then: it gets the new challenge instead. Once it's granted a rest, no alarm is raised about me until that ends, even after a crash.
 10. If I don't answer after a rest, each step comes on time.
 11. Calling for a check on someone else changes nothing for me. Calling for one on me never puts off my emergency or ends an alarm, and once it has replied `ok`, a restart doesn't undo it.
+12. Once my device has left a rest, no replayed challenge stops it from ending that rest.
 
 The limits of those rules:
-- If a crash loses an early ending that wasn't yet saved, the rest comes back with its old end.
+- If a crash loses an early ending that wasn't yet saved, the rest comes back with its old end, until the device's next `W` arrives.
+- A device can't tell that its `W` has arrived, and stops sending it when it next asks for a rest.
 - If a crash loses a call for a check that wasn't yet saved, the deadlines go back to what they were before it.
 - If the machine's clock is set back while the server is down, nothing can tell how long it was down. It carries on from its last save, normally at most ten seconds before it stopped, so deadlines slip by that much and the downtime. The same goes if it's set back while the disk is failing, or in the instant before a crash, since the new time can't then be saved. A climber who was in an emergency can then be listed as `ok` again, or as `resting`.
 - The machine mustn't sleep. A running server takes a jump forward for a correction, up to the amount that the clock was set back, and it remembers that amount across restarts. So after the clock is set back an hour, a sleep of half an hour puts every emergency off by that long. Across downtime it assumes lost time, so a clock that's put right then can raise false alarms.

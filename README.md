@@ -36,7 +36,7 @@ A challenge lasts one interval. Its first correct answer makes the climber `ok` 
 
 An answer may ask for a rest. The grant is the smaller of the request and the climber's allowance. If that's more than the interval, they're `resting`, and their next check is due that long after the challenge was issued. Otherwise the grant is 0, and it's a plain answer. There's no challenge and no step during a rest. When it runs out or is ended early, the climber is `ok` with a check due, and the table above counts from then.
 
-Allowances and rests survive a restart, and the downtime counts. **If a crash loses an early ending that wasn't yet saved, the rest comes back with its old end,** and no alarm is raised until then. So after a restart, look for `resting` climbers who should be awake.
+Allowances and rests survive a restart, and the downtime counts. **If a crash loses an early ending that wasn't yet saved, the rest comes back with its old end,** and no alarm is raised until then. A device that has left the rest ends it again with its next hello, but it may be out of reach. So after a restart, look for `resting` climbers who should be awake.
 
 `check` brings a climber's next check forward to now. It's an ordinary check, so the table above counts from then, and the call isn't announced. `status` shows the earlier EMERGENCY_AT, which moves on when the answer comes.
 - **It ends a rest,** as `wake` does, and `rest_over` is announced.
@@ -66,11 +66,15 @@ To rest, a device also has to remember one nonce.
 - **It sends `R` in place of an answer,** with the challenge's nonce and the seconds that it wants. That counts exactly when an answer would.
 - **It waits for `G`** with that nonce, which comes only once the outcome is on disk. Only a grant above 0 is a rest, and it counts from the challenge, not from the `G`.
 - **It repeats `R` until `G` comes.** From when the outcome is on disk until the next check is due, even across a restart, any signed `R` with that nonce gets the same `G` and changes nothing.
-- **If it gives up waiting for `G`, it sends `W`.** The rest may have begun all the same, and then nobody is checking on the climber.
-- **It ends a rest early by `W`,** with the nonce that began it. That isn't a sign of life, and has no reply of its own. It may be lost, or overtake the `R`, so repeat it until a challenge with a new nonce comes.
-- **It goes on listening and sending hellos,** which get no reply during a rest. A new challenge means that the rest is over, since a coordinator can end it too.
+- **It ends a rest early by `W`,** with the nonce that began it. That isn't a sign of life, and has no reply of its own.
+- **Once it takes a rest to be over, for whatever reason, or gives up waiting for `G`, it sends that rest's `W` at once, and again with every hello, until it next asks for a rest.** No challenge stops that, since one may be a replay. A rest can begin without its `G` arriving, and a `W` can be lost, overtake the `R` or be undone by a crash.
+- **It goes on listening and sending hellos,** which get no reply during a rest. It takes a challenge with another nonce to mean that the rest is over, since a coordinator can end it too. So a replayed challenge can cut a rest short.
 
 Anything else gets no reply.
+
+There are some limits:
+- **A device can't tell that its `W` has arrived.** Until one does, the climber is still `resting`, and nobody is checking on them.
+- **Nor can it tell a replayed challenge from a new one.** If it asks for a rest in answer to one before any `W` has got through, it has dropped the only `W` that could end the earlier rest. A device with more memory can avoid that by also repeating each earlier `W` for a day, which never ends a later rest.
 
 ## Coordinators
 A command is one line. Its reply ends with a line that's `ok`, `unsaved` or `error REASON`.
@@ -139,7 +143,7 @@ Most of these are about the *station*, the part of the server that keeps the cli
 - Its commands can't read the store or any file, and the lists, allowances and announcements that they can read would be the same if everyone had other secrets. The reply to a repeated registration depends on the secret only by whether it's the very same one. This doesn't cover how long a reply takes, or the log. A device's challenges and grants are signed with its secret, and HMAC is what keeps that hidden.
 
 ## What's only tested
-- On a simulated network, disk and clock: the packet layout, that ticks happen, that challenges reach devices and steps reach the coordinators and the log, heartbeats, the wording of replies, that the log shows no secret, and restarts, power cuts, failing disks, changes of date and data from before there were rests. Generated runs of registrations, removals, answers, rests, early endings, calls for a check, replays, pauses and crashes are compared with a plain model, in src/main.tests.
+- On a simulated network, disk and clock: the packet layout, that ticks happen, that challenges reach devices and steps reach the coordinators and the log, heartbeats, the wording of replies, that the log shows no secret, and restarts, power cuts, failing disks, changes of date and data from before there were rests. Generated runs of registrations, removals, answers, rests, early endings, calls for a check, replays, pauses and crashes are compared with a plain model, in src/main.tests. The rule for how a device ends a rest is played against the server in src/waking.tests. Nothing here can check that a real device follows it.
 - On the built program, by the scripts in test/ and slow/: that steps come on time in a flood of junk and replays, with 10,000 climbers, and while the disk or the log hangs, even if junk of many kinds and sizes arrives while the log does. They allow a second, and it's usually about a tenth or less. Also that 10,000 rests outlast a crash, that 10,000 calls for a check reach their devices and outlast one too, that a grant waits for a slow sync, and that a shutdown saves what it can, and ends even if a disk hangs.
 
 ## What's checked at run time

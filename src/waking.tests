@@ -16,8 +16,7 @@ fn Device.leave_rest(edit self) -> List<List<u8>> {
 }
 
 fn Device.hear_challenge(edit self, nonce: Nonce) -> List<List<u8>> {
-  if nonce != @nonce { @is_waking = false }
-  []
+  if nonce != @nonce and not @is_waking { @leave_rest() } else { [] }
 }
 
 fn Device.say_hello(self) -> List<List<u8>> {
@@ -88,6 +87,20 @@ test "a device ends its rest again when a crash has brought it back" {
     start([])
     expect watch("desk").starts_with("climber quin resting ")
     expect_steps_from(5s, device, interval: 4s)
+  })
+}
+
+// README.md gives this as a limit, with the way round it.
+test "a request in answer to a replayed challenge leaves the earlier rest to its own `W`" {
+  with_server(() => {
+    (first, second) = two_challenges(4)
+    expect request("pam", second, 28_800) == 28_800
+    expect request("pam", first, 28_800) is none
+    for (nonce, stage) in [(first, "resting"), (second, "ok")] {
+      var device = Device { name: "pam", nonce }
+      deliver(device.leave_rest())
+      expect stage_of("pam") == stage
+    }
   })
 }
 

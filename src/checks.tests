@@ -217,6 +217,65 @@ test "when two coordinators call for a check as the device answers, that answer 
   })
 }
 
+// ## A request from before the call
+
+// The climber's request for eight hours is held up until after a call for a check.
+fn hold_up_request(name: Str) -> Nonce {
+  first = set_out(name, 4, allowance: 28_800)
+  wait_until(1s)
+  expect send("office", "check {name}\n") == "ok\n"
+  wait_until(1.5s)
+  expect request(name, first, 28_800) == 0
+  first
+}
+
+test "a request to a challenge that a call for a check found waiting is a plain answer" {
+  with_server(() => {
+    first = hold_up_request("rae")
+    wait_until(2s)
+    expect request("rae", first, 28_800) == 0
+    expect ask("allow rae") == "allowance 28800\nok\n"
+    expect_challenge("rae", 4s)
+    for (step, moment) in [("overdue", 6s), ("warning", 10s), ("emergency", 14s)] {
+      expect_event("rae {step}", moment)
+    }
+  })
+}
+
+test "a later challenge can start a rest, and so can the call's own, until another call finds it" {
+  with_server(() => {
+    _ = hold_up_request("sam")
+    expect_challenge("sam", 4s)
+    expect request("sam", nonce_for("sam"), 60) == 60
+    wait_until(5s)
+    expect request("sam", call_for_check("sam"), 60) == 60
+    expect news("desk") == ["sam resting", "sam rest_over", "sam resting"]
+
+    wait_until(6s)
+    nonce = call_for_check("sam")
+    wait_until(6.5s)
+    expect call_for_check("sam") == nonce
+    wait_until(7s)
+    expect request("sam", nonce, 60) == 0
+    expect_challenge("sam", 10s)
+    expect news("desk") == ["sam rest_over"]
+  })
+}
+
+test "when a request and a call for a check race, the climber isn't left resting" {
+  with_server(() => {
+    first = set_out("ann", 60, allowance: 600)
+    (reply, _) = simulate(
+      only: [],
+      () => tasks.all(
+        () => send("office", "check ann\n"),
+        () => call("ann", signed(:request(600), first, "ann")),
+      ),
+    )
+    expect reply == "ok\n" and ask("status").starts_with("climber ann ok ")
+  })
+}
+
 // ## A climber who's resting
 
 test "a call for a check ends a rest, whose end is announced, and the steps count from then" {

@@ -37,6 +37,7 @@ data Expected {
   issued: Int? = none,
   missed: Int = 0,
   has_answer: Bool = false,
+  was_found_waiting: Bool = false,  // Whether a `check` came while this challenge was waiting.
   allowance: Int = 0,
   is_resting: Bool = false,
   granted: Int? = none,
@@ -65,6 +66,7 @@ fn Model.catch_up(edit self) {
     if @now >= next_check {
       climber.issued = @now
       climber.has_answer = false
+      climber.was_found_waiting = false
     }
   }
 }
@@ -75,7 +77,7 @@ fn Model.answer(edit self, who: Who, wanted: Int?) {
   if not climber.has_answer { return }
   if climber.missed > 0 { @news.push("{who.name} recovered") }
 
-  seconds = min(wanted else 0, climber.allowance)
+  seconds = if climber.was_found_waiting { 0 } else { min(wanted else 0, climber.allowance) }
   is_resting = seconds > interval
   if is_resting { @news.push("{who.name} resting") }
   climber = Expected {
@@ -106,6 +108,7 @@ fn Model.apply(edit self, action: Action) {
     }
     :check(who) => if edit @climbers.get(who) is some(climber) {
       climber.due = min(climber.due, @now)
+      climber.was_found_waiting = climber.issued is not none
     }
     :replay_earlier(_) => {}
     :pass(pauses) => for _ in 0..pauses {
@@ -205,6 +208,12 @@ const second_rest: List<Action> = [
 test "the server follows the model from the middle of a second rest" (actions: Actions) {
   set_time_limit(120s)
   with_server(() => check_against_model(second_rest + actions))
+}
+
+test "the server follows the model from a call for a check that finds one due" (actions: Actions) {
+  set_time_limit(120s)
+  opening: List<Action> = [:register(:ann), :allow(:ann, 5), :prepare(:ann), :check(:ann)]
+  with_server(() => check_against_model(opening + actions + [:request(:ann, 5)]))
 }
 
 test "a long night: rests that run out, are repeated, are ended and meet a crash" {

@@ -395,6 +395,13 @@ pub fn Station.call_for_check(edit self, name: Name, now: Moment) -> Refusal? {
       }
   }
 
+  // No request that the climber could have made by now is worth a rest any more.
+  claim if (old @climbers).get(name) is some(before) and @climbers.get(name) is some(after) {
+    every call: Packet {
+      if before.is_answered_by(call, now) { after.rest_for(call) == 0 }
+    }
+  }
+
   edit climber = @climbers.get(name) else return :unknown_name
 
   // A rest may have run out since the last tick, and there's no challenge until that's announced.

@@ -2,8 +2,6 @@
 
 ## Open questions about the spec
 - **Should a device go on sending a rest's `W` even after it asks for another?** Its rule is to stop then. But if every `W` so far was lost, and the new request answers a replayed challenge, the server ignores the request and the old rest runs on, against rule 12. README.md has the rule as it was given, with this as a limit. Repeating each `W` for a day would close the gap with no change to the server, but a device would have to remember several nonces.
-- **Should `check` end a rest?** The ticket doesn't say. Here it does, just as `wake` would, since a resting climber may be under the avalanche too. The call isn't announced, but `rest_over` is, by rule 4. A climber who sleeps through it raises the usual alarms.
-- **What should `check` do if a check is already due?** Moving that to now would put off the steps (rule 3), and a new nonce would void an answer on its way (rule 5). So here the deadlines and the challenge stay, the challenge is sent again at once, and the reply is `ok`. Its answer may then have been made before the call.
 
 ## Rules that must always hold
 1. Only my device's correct answer to my current challenge counts as a sign of life, and it counts once. A request for a rest is such an answer. Ending a rest isn't.
@@ -18,6 +16,7 @@
 10. If I don't answer after a rest, each step comes on time.
 11. Calling for a check on someone else changes nothing for me. Calling for one on me never puts off my emergency or ends an alarm, and once it has replied `ok`, a restart doesn't undo it.
 12. Once my device has left a rest, no replayed challenge stops it from ending that rest.
+13. A request that I made before a coordinator called for a check on me never starts a rest after that call.
 
 The limits of those rules:
 - If a crash loses an early ending that wasn't yet saved, the rest comes back with its old end, until the device's next `W` arrives.
@@ -29,6 +28,8 @@ The limits of those rules:
 
 ## Other rules
 - A reply is missed half an interval after its check fell due. One missed reply is overdue, two in a row a warning, and three an emergency.
+- `check` ends a rest, as `wake` does. A climber who sleeps through it raises the usual alarms.
+- If a check is already due, `check` keeps the deadlines and the challenge, sends that again and replies `ok`. A request in answer to it is then a plain answer, even one that was made after the call, since the server can't tell.
 - A correct answer ends an emergency, and the coordinator is told that the climber has recovered. Whether to call off a rescue is theirs to decide.
 - The server can't tell whether a climber did anything for their device to answer. A device that answers by itself shows only that the device works, so a real one should wait for a button.
 - Time counts while the server is down, so a long outage puts everyone in an emergency until they answer.

@@ -34,13 +34,14 @@ A climber's first check is due when they're registered, and the next ones follow
 
 A challenge lasts one interval. Its first correct answer makes the climber `ok` from any stage. The next check is then due an interval after that challenge was *issued*, so holding an answer back gains no time.
 
-An answer may ask for a rest. The grant is the smaller of the request and the climber's allowance. If that's more than the interval, they're `resting`, and their next check is due that long after the challenge was issued. Otherwise the grant is 0, and it's a plain answer. There's no challenge and no step during a rest. When it runs out or is ended early, the climber is `ok` with a check due, and the table above counts from then.
+An answer may ask for a rest. The grant is the smaller of the request and the climber's allowance. If that's more than the interval, they're `resting`, and their next check is due that long after the challenge was issued. Otherwise, or if `check` found that challenge already waiting, the grant is 0, and it's a plain answer. There's no challenge and no step during a rest. When it runs out or is ended early, the climber is `ok` with a check due, and the table above counts from then.
 
 Allowances and rests survive a restart, and the downtime counts. **If a crash loses an early ending that wasn't yet saved, the rest comes back with its old end,** and no alarm is raised until then. A device that has left the rest ends it again with its next hello, but it may be out of reach. So after a restart, look for `resting` climbers who should be awake.
 
 `check` brings a climber's next check forward to now. It's an ordinary check, so the table above counts from then, and the call isn't announced. `status` shows the earlier EMERGENCY_AT, which moves on when the answer comes.
 - **It ends a rest,** as `wake` does, and `rest_over` is announced.
 - **If a check is already due,** no deadline moves, and the waiting challenge is sent again. Its answer may have been made before your call, so for a fresh sign of life, call again once it has come.
+- **A challenge that it finds waiting can't start a rest.** A request in answer to that one is a plain answer, with a grant of 0. Requests to later challenges are granted as usual. So is one to a challenge that `check` itself issued, unless another `check` has found that waiting.
 - **If the climber hasn't answered since the server started,** their address isn't known, and their device gets the challenge by its next hello.
 - **If a crash loses a call that wasn't yet saved,** the old deadlines come back. So after a restart, repeat any that didn't get `ok`.
 
@@ -118,6 +119,7 @@ Most of these are about the *station*, the part of the server that keeps the cli
 **Calling for a check**
 - After `check`, the climber has a check due and a current challenge, and any rest is over. The challenge is ready to send if the device's address is known. A check that wasn't yet due counts from now. One that was already due keeps its deadlines, and its challenge if that's still current.
 - It never puts off an emergency or ends an alarm. The climber has half an interval to answer a new check, counted from the command and not from when their device hears of it. An answer or a request that would have counted still does.
+- After `check`, no request that would have counted before it can get a rest from that challenge. Every new challenge can start a rest, even one that `check` issues.
 - It announces nothing but the end of a rest, and steps that had already come due. It changes no secret, interval, allowance or address, and nothing about anyone else.
 
 **Rests**

@@ -13,7 +13,7 @@ pub table Stage | missed_replies: Int {
   emergency     | 3
 }
 
-pub data Challenge { nonce: Nonce, issued: Moment }
+pub data Challenge { nonce: Nonce, issued: Moment, can_start_rest: Bool }
 
 // What came of a request for a rest. With 0 seconds, it was a plain answer.
 pub data Grant { nonce: Nonce, seconds: u32 }
@@ -34,7 +34,9 @@ pub type Climber {
 
   // No check starts early, so its challenge outlasts the half interval that there is to answer it.
   claim if @challenge is some(challenge) { challenge.issued >= @due }
-  claim every method except [issue_challenge] { @challenge is none or @challenge == old @challenge }
+  claim every method except [issue_challenge, rule_out_rest] {
+    @challenge is none or @challenge == old @challenge
+  }
 
 pub fn Climber.new(take secret: Secret, interval: Interval, due: Moment) -> Climber {
   Climber { secret, interval, due }
@@ -169,12 +171,16 @@ pub fn Climber.needs_challenge(self, now: Moment) -> Bool {
   now >= @due and @stage is not :resting and @current_challenge(now) is none
 }
 
+pub spec fn Climber.has_new_challenge(self, now: Moment) -> Bool {
+  @challenge is some(challenge) and challenge.issued == now and challenge.can_start_rest
+}
+
 // The nonce has to be unpredictable, and never used before.
 pub fn Climber.issue_challenge(edit self, take nonce: Nonce, now: Moment) {
   proved require @needs_challenge(now)
   claim @challenge?.nonce == nonce
 
-  @challenge = Challenge { nonce, issued: now }
+  @challenge = Challenge { nonce, issued: now, can_start_rest: true }
 }
 
 // What a tick at `now` makes of a climber. A challenge that's current is left alone, so that an
@@ -183,7 +189,7 @@ pub spec fn Climber.is_ticked(self, before: Climber, now: Moment) -> Bool {
   @record() == before.record()
     and @stage == before.as_of(now).stage
     and if before.current_challenge(now) is none and now >= before.due {
-      @challenge?.issued == now
+      @has_new_challenge(now)
     } else {
       @challenge == before.challenge
     }
@@ -216,6 +222,7 @@ pub spec fn Climber.is_answered_by(self, call: Packet, now: Moment) -> Bool {
 // The seconds of rest that a call gets if it counts, which for a plain answer is 0.
 pub spec fn Climber.rest_for(self, call: Packet) -> u32 {
   :request(wanted) = call.kind else return 0
+  if @challenge is some(challenge) and not challenge.can_start_rest { return 0 }
   if 1s * wanted <= @interval or 1s * @allowance <= @interval { return 0 }
   if wanted <= @allowance { wanted } else { @allowance }
 }
@@ -277,7 +284,7 @@ pub fn Climber.accept_answer(edit self, call: Packet, now: Moment) -> Bool {
   @grant = none
   if call.kind is :request(wanted) {
     seconds = min(wanted, @allowance)
-    is_rest = 1s * seconds > @interval
+    is_rest = challenge.can_start_rest and 1s * seconds > @interval
     @grant = Grant { nonce: call.nonce, seconds: if is_rest { seconds } else { 0 } }
     if is_rest {
       @due = challenge.issued + 1s * seconds
@@ -318,18 +325,23 @@ pub fn Climber.end_rest(edit self, now: Moment) -> Bool {
 // ## Calling for a check
 
 // What calling for a check at `now` makes of a climber. One is due, and has a challenge, which is
-// new unless there was a current one. They aren't resting, and no step is taken early.
+// new unless there was a current one. That one can no longer start a rest. They aren't resting, and
+// no step is taken early.
 pub spec fn Climber.is_called(self, before: Climber, now: Moment) -> Bool {
   @has_terms_of(before)
     and @due == min(before.due, now)
     and @grant == (if now < before.due { none } else { before.grant })
     and @stage
       == (if before.as_of(now).stage is :resting { Stage.ok } else { before.as_of(now).stage })
-    and if before.current_challenge(now) is none {
-      @challenge?.issued == now
-    } else {
-      @challenge == before.challenge
+    and match before.current_challenge(now) {
+      some(waiting) => @challenge == Challenge { ..waiting, can_start_rest: false }
+      none => @has_new_challenge(now)
     }
+}
+
+// From now on, a request in answer to the waiting challenge is a plain answer.
+pub fn Climber.rule_out_rest(edit self) {
+  if edit @challenge is some(waiting) { waiting.can_start_rest = false }
 }
 
 // Returns false if nothing changes. A rest has to be ended first, so that its end is announced.

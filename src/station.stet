@@ -142,7 +142,7 @@ pub fn Station.restore(records: [(Name, Record)], now: Moment) -> Station {
 
   // No challenge is an old one.
   claim every _, climber in result.climbers {
-    if now < climber.due { climber.challenge is none } else { climber.challenge?.issued == now }
+    if now < climber.due { climber.challenge is none } else { climber.has_new_challenge(now) }
   }
 
   // Their grants came from the disk, so they can be repeated at once.
@@ -249,7 +249,7 @@ pub fn Station.register(
     @climbers.get(name) is some(added)
       and added.record() == Record { secret, interval, due: now, allowance: 0, grant: none }
       and added.stage is :ok
-      and added.challenge?.issued == now
+      and added.has_new_challenge(now)
       and not @contacts.has(name)
       and @feed.history == old @feed.history + [Announcement { at: now, name, event: :registered }]
   } else {
@@ -317,7 +317,7 @@ spec fn Station.has_woken(self, name: Name, now: Moment, since: Station) -> Bool
     and @climbers.get(name) is some(after)
     and after.record() == Record { ..before.record(), due: now, grant: none }
     and after.stage is :ok
-    and after.challenge?.issued == now
+    and after.has_new_challenge(now)
     and @feed.history == since.feed.history + [Announcement { at: now, name, event: :rest_over }]
     and @changes_only(name, since)
     and identical(@contacts, since.contacts)
@@ -403,6 +403,9 @@ pub fn Station.call_for_check(edit self, name: Name, now: Moment) -> Refusal? {
   }
 
   edit climber = @climbers.get(name) else return :unknown_name
+
+  // A request may be on its way, from before whatever prompted this call.
+  climber.rule_out_rest()
 
   // A rest may have run out since the last tick, and there's no challenge until that's announced.
   escalate(edit climber, edit @feed, name, now)

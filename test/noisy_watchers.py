@@ -4,44 +4,53 @@
 A scene can't show this, since work takes no time there.
 """
 import concurrent.futures
-import contextlib
-import socket
+import random
+import selectors
+import shutil
 import time
 
 from harness import Coordinator, answering, expect_steps, server
 
-
-def keep_sending(watcher, noise):
-    with contextlib.suppress(OSError):
-        while True:
-            watcher.socket.sendall(noise)
+INTERVAL = 4
 
 
-def check_steps(noises, interval):
+def keep_sending(watchers, noises, until):
+    with selectors.DefaultSelector() as selector:
+        for watcher, noise in zip(watchers, noises):
+            selector.register(watcher.socket, selectors.EVENT_WRITE, noise)
+        while time.monotonic() < until:
+            for ready, _ in selector.select(timeout=0.1):
+                ready.fileobj.send(ready.data)
+
+
+def check_steps(noises):
     """Each noise is sent over and over by a watcher of its own, for three of uma's intervals."""
     desk, quiet, noisy = Coordinator(), Coordinator(), [Coordinator() for _ in noises]
     for watcher in [quiet, *noisy]:
         watcher.ask("watch")
 
-    with answering(desk, "tia", 1), concurrent.futures.ThreadPoolExecutor(2 * len(noisy)) as pool:
+    with answering(desk, "tia", 1), concurrent.futures.ThreadPoolExecutor(len(noisy) + 1) as pool:
         due = time.monotonic()
-        assert desk.register("uma", interval) == "ok"
-        try:
-            listeners = [pool.submit(expect_steps, each, "uma", due, interval) for each in noisy]
-            for watcher, noise in zip(noisy, noises):
-                pool.submit(keep_sending, watcher, noise)
-            expect_steps(quiet, "uma", due, interval)
-            for listener in listeners:
-                listener.result()
-            time.sleep(interval / 2)
-        finally:
-            for watcher in noisy:
-                watcher.socket.shutdown(socket.SHUT_RDWR)
+        assert desk.register("uma", INTERVAL) == "ok"
+        jobs = [pool.submit(expect_steps, watcher, "uma", due, INTERVAL) for watcher in noisy]
+        jobs.append(pool.submit(keep_sending, noisy, noises, until=due + 3 * INTERVAL))
+        expect_steps(quiet, "uma", due, INTERVAL)
 
-    for name in ["tia", "uma"]:
-        assert desk.ask(f"remove {name}") == ["ok"]
+        asked = time.monotonic()
+        assert Coordinator().ask("status")[1].startswith("climber uma emergency ")
+        assert time.monotonic() - asked < 1, "a new coordinator was kept waiting"
+        for job in jobs:
+            job.result()
 
 
-with server():
-    for noise in [b"y\n", b"yy"]:
-        check_steps([noise * 500_000] * 10, interval=4)
+def draw_noises(count):
+    """Mixes of all sorts of things, in writes so large that the server never catches up."""
+    rng = random.Random(1)
+    pieces = [b"\n", b"\0", b"status\n", b"watch\n", b"remove uma\r\n", rng.randbytes(9)]
+    return [b"".join(rng.choices(pieces, k=2)) * 200_000 for _ in range(count)]
+
+
+for noises in [[b"y\n" * 500_000] * 10, [b"y" * 1_000_000] * 10, draw_noises(100)]:
+    with server():
+        check_steps(noises)
+    shutil.rmtree("data")

@@ -6,7 +6,7 @@
 ## Rules that must always hold
 1. Only my device's correct answer to my current challenge counts as a sign of life, and it counts once. A request for a rest is such an answer. Ending a rest isn't.
 2. No replayed, duplicated, stale or forged call pushes back my emergency deadline. Nor does an answer that was held up gain me any time by arriving late.
-3. If I go quiet, I become overdue, then a warning, then an emergency, each on time, whether the server hears nothing or is flooded with junk, and even while the log hangs.
+3. If I go quiet, I become overdue, then a warning, then an emergency, each on time, whether the server hears nothing or is flooded with junk, whatever a stranger or a watcher sends, and even while the log hangs.
 4. The coordinator is told of each step, and of each rest and its end, in order, and one who connects later learns where everyone stands.
 5. If my answer to each check reaches the server within half an interval, no alarm is raised about me.
 6. A restart, a failing disk or a clock that's set back doesn't make the server forget my confirmed registration or put off my emergency, but for the limits below.

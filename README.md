@@ -146,7 +146,7 @@ Most of these are about the *station*, the part of the server that keeps the cli
 
 ## What's only tested
 - On a simulated network, disk and clock: the packet layout, that ticks happen, that challenges reach devices and steps reach the coordinators and the log, heartbeats, the wording of replies, that the log shows no secret, and restarts, power cuts, failing disks, changes of date and data from before there were rests. Generated runs of registrations, removals, answers, rests, early endings, calls for a check, replays, pauses and crashes are compared with a plain model, in src/main.tests. The rule for how a device ends a rest is played against the server in src/waking.tests. Nothing here can check that a real device follows it.
-- On the built program, by the scripts in test/ and slow/: that steps come on time in a flood of junk and replays, with 10,000 climbers, and while the disk or the log hangs, even if junk of many kinds and sizes arrives while the log does. They allow a second, and it's usually about a tenth or less. Also that 10,000 rests outlast a crash, that 10,000 calls for a check reach their devices and outlast one too, that a grant waits for a slow sync, and that a shutdown saves what it can, and ends even if a disk hangs.
+- On the built program, by the scripts in test/ and slow/: that steps come on time in a flood of junk and replays, with 10,000 climbers, while up to 100 watchers send without pause, and while the disk or the log hangs, even if junk of many kinds and sizes arrives while the log does. They allow a second, and it's usually about a tenth or less. Also that 10,000 rests outlast a crash, that 10,000 calls for a check reach their devices and outlast one too, that a grant waits for a slow sync, and that a shutdown saves what it can, and ends even if a disk hangs.
 
 ## What's checked at run time
 That a reader asks only for announcements that exist. A bug there would end the process.

@@ -1,5 +1,6 @@
 // Handles one coordinator's connection. It starts with a login, and then each line is a command.
 import net
+import tasks
 import server/auth_throttle
 import server/config
 import server/listener
@@ -13,6 +14,7 @@ import ./terms { Name }
 
 const max_line_size = 1_024
 const heartbeat_gap = 15s
+const watcher_read_gap = 1ms
 
 pub const options: listener.Options = listener.Options {
   files_per_connection: 0,
@@ -152,6 +154,13 @@ fn start_watching(edit connection: listener.Connection) -> Int {
   standings.next
 }
 
+fn drop_input(edit connection: listener.Connection) {
+  connection.skip(connection.buffered_size())
+
+  // A wait for input that has already arrived lets no other task run, not even the timer's.
+  _ = tasks.sleep(watcher_read_gap)
+}
+
 // Returns false if it's time for a heartbeat. What the watcher sends is dropped, and doesn't put
 // that off.
 fn wait_for_news(edit connection: listener.Connection, next: Int) -> Bool {
@@ -165,7 +174,7 @@ fn wait_for_news(edit connection: listener.Connection, next: Int) -> Bool {
       time_left,
       () => Base.next_announcement() > next,
     )
-    if woken_by is :input { connection.skip(connection.buffered_size()) }
+    if woken_by is :input { drop_input(edit connection) }
   }
 
   true

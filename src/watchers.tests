@@ -37,3 +37,43 @@ test "a command that arrives together with `watch` is refused too" {
     expect send("console", "watch\ncheck vic\n") == "ok\n{refusal}"
   })
 }
+
+test "a watcher is refused again only once a second has passed" {
+  with_server(() => {
+    set_out_and_watch()
+    wait_until(1s)
+    expect exchange("console", "\n") == refusal
+    (moment, reply) = each((1.99s, ""), (2.01s, refusal))
+    wait_until(moment)
+    expect exchange("console", "\n") == reply
+    wait_until(10s)
+    expect exchange("console", "") == ""
+  })
+}
+
+type Input = nothing | bytes(List<u8>) | command | long_line
+type Inputs = List<Input> where it.size <= 16
+
+test "whatever a watcher sends is refused, unless they were in the last second" (inputs: Inputs) {
+  with_server(() => {
+    set_out_and_watch()
+    var refusals = List<Duration>()
+    for turn, input in inputs {
+      sent: List<u8> = match input {
+        :nothing => []
+        :bytes(bytes) => bytes
+        :command => copy "check vic\n".bytes
+        :long_line => List.filled(10_000, 'y')
+      }
+
+      moment = 1s + 300ms * turn
+      wait_until(moment)
+      is_refused = not sent.is_empty() and refusals.all(earlier => moment - earlier > 1s)
+      if is_refused { refusals.push(moment) }
+      reply = scenarios.write_bytes("console", sent, 100ms)
+      expect reply.bytes() == (if is_refused { refusal } else { "" }) and not reply.is_closed()
+    }
+
+    expect call("vic", hello("vic")) is none and exchange("desk", "") == ""
+  })
+}

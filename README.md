@@ -96,6 +96,7 @@ A command is one line. Its reply ends with a line that's `ok`, `unsaved` or `err
 - An announcement is `event NAME WHAT TIME`, where WHAT is `registered`, `overdue`, `warning`, `emergency`, `recovered`, `resting`, `rest_over` or `removed`. After `resting`, `UNTIL` follows the time. Each is also logged. Times are in UTC.
 - A restart announces each running rest again. One that ran out meanwhile gets no `rest_over`, just the steps that are due.
 - A watcher gets `alive` after 15 seconds with no news, whatever they send. **If that stops, so has the server or the link.** One who falls 100,000 announcements behind gets `lost N`, and the status again.
+- A watcher who sends anything gets the line `error watching`, unless they were sent one in the last second. What they sent isn't carried out, so use another connection for commands. This one stays open, and announcements and `alive` go on.
 - `unsaved` means that the change is in effect, but the climber's latest record wasn't on disk within five seconds. The server keeps trying, and a restart meanwhile may undo it.
 - The reasons are `bad_name`, `bad_interval`, `bad_secret`, `bad_allowance`, `name_taken`, `unknown_name`, `not_resting` and `full` (at 10,000 climbers). After `login_first`, `bad_token`, `try_later` or `bad_command`, the connection is closed.
 

@@ -65,7 +65,7 @@ test "a removal is announced, and ends the checks" {
 test "a watcher hears from the server when there's no news, and can't run commands" {
   with_server(() => {
     expect watch("desk") == "ok\n"
-    expect send("desk", "status\n") == ""
+    expect send("desk", "status\n") == "error watching\n"
     wait(6m)
     expect send("desk", "") == "alive\n".repeat(24)
   })
@@ -80,7 +80,8 @@ test "a watcher who sends keep-alives of their own still hears from the server" 
       heard += exchange("desk", "\n")
     }
 
-    expect heard == "alive\n".repeat(3)
+    refusal = "error watching"
+    expect heard.lines() == [refusal, "alive", refusal, "alive", refusal, refusal, "alive", refusal]
   })
 }
 
@@ -94,16 +95,15 @@ test "whatever a watcher sends, they get `alive` after each 15 seconds of silenc
     start = checkpoint().at
     var silent_for = 0
     for at, turn in turns {
-      var heard = ""
       match turn {
         :listen => {}
-        :send_line => heard = exchange("desk", "status\n")
-        :send_part_of_line => heard = exchange("desk", "x")
+        :send_line => expect exchange("desk", "status\n") == "error watching\n"
+        :send_part_of_line => expect exchange("desk", "x") == "error watching\n"
         :news => expect ask("register climber-{at} 3600 {secret}") == "ok\n"
       }
 
       wait(Duration.from_ms(start + 7_000 * at + 6_500 - checkpoint().at))
-      heard += exchange("desk", "")
+      heard = exchange("desk", "")
       wait(Duration.from_ms(start + 7_000 * (at + 1) - checkpoint().at))
 
       silent_for = if turn is :news { 7 } else { silent_for + 7 }

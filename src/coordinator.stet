@@ -14,6 +14,7 @@ import ./terms { Name }
 
 const max_line_size = 1_024
 const heartbeat_gap = 15s
+const refusal_gap = 1s
 const watcher_read_gap = 1ms
 
 pub const options: listener.Options = listener.Options {
@@ -154,16 +155,25 @@ fn start_watching(edit connection: listener.Connection) -> Int {
   standings.next
 }
 
-fn drop_input(edit connection: listener.Connection) {
+// Drops what a watcher has sent, and tells them so, unless they've only just been told.
+fn refuse_input(edit connection: listener.Connection, edit last_refused: MonotonicTime?) {
   connection.skip(connection.buffered_size())
+  was_just_told = last_refused is some(told) and Clock.monotonic() < told + refusal_gap
+  if not was_just_told {
+    connection.send("error watching\n")
+    last_refused = Clock.monotonic()
+  }
 
   // A wait for input that has already arrived lets no other task run, not even the timer's.
   _ = tasks.sleep(watcher_read_gap)
 }
 
-// Returns false if it's time for a heartbeat. What the watcher sends is dropped, and doesn't put
-// that off.
-fn wait_for_news(edit connection: listener.Connection, next: Int) -> Bool {
+// Returns false if it's time for a heartbeat. Refusing what the watcher sends doesn't put that off.
+fn wait_for_news(
+  edit connection: listener.Connection,
+  next: Int,
+  edit last_refused: MonotonicTime?,
+) -> Bool {
   heartbeat_at = Clock.monotonic() + heartbeat_gap
   while Base.next_announcement() <= next {
     connection.mark_idle()
@@ -174,7 +184,7 @@ fn wait_for_news(edit connection: listener.Connection, next: Int) -> Bool {
       time_left,
       () => Base.next_announcement() > next,
     )
-    if woken_by is :input { drop_input(edit connection) }
+    if woken_by is :input { refuse_input(edit connection, edit last_refused) }
   }
 
   true
@@ -193,10 +203,11 @@ fn watch(edit connection: listener.Connection) {
   }
 
   var next = start_watching(edit connection)
+  var last_refused: MonotonicTime? = none
 
   loop {
     // A heartbeat, so that a dead link can't pass for good news.
-    if not wait_for_news(edit connection, next) { connection.send("alive\n") }
+    if not wait_for_news(edit connection, next, edit last_refused) { connection.send("alive\n") }
 
     batch = Base.announcements_from(next)
     if batch.lost > 0 {

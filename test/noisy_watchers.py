@@ -14,6 +14,17 @@ from harness import Coordinator, answering, expect_steps, server
 INTERVAL = 4
 
 
+class NoisyWatcher(Coordinator):
+    def __init__(self):
+        self.refusals = []
+        super().__init__()
+
+    def next_line(self):
+        while (line := super().next_line()) == "error watching":
+            self.refusals.append(time.monotonic())
+        return line
+
+
 def keep_sending(watchers, noises, until):
     with selectors.DefaultSelector() as selector:
         for watcher, noise in zip(watchers, noises):
@@ -25,7 +36,7 @@ def keep_sending(watchers, noises, until):
 
 def check_steps(noises):
     """Each noise is sent over and over by a watcher of its own, for three of uma's intervals."""
-    desk, quiet, noisy = Coordinator(), Coordinator(), [Coordinator() for _ in noises]
+    desk, quiet, noisy = Coordinator(), Coordinator(), [NoisyWatcher() for _ in noises]
     for watcher in [quiet, *noisy]:
         watcher.ask("watch")
 
@@ -41,6 +52,11 @@ def check_steps(noises):
         assert time.monotonic() - asked < 1, "a new coordinator was kept waiting"
         for job in jobs:
             job.result()
+
+    # Two lines can be read closer together than they were sent, so each is timed from the start.
+    for watcher in noisy:
+        times = [heard - due for heard in watcher.refusals]
+        assert len(times) >= 2 * INTERVAL and all(at >= n for n, at in enumerate(times)), times
 
 
 def draw_noises(count):

@@ -21,7 +21,15 @@ Build it with `stet build`. Then, in bash:
 
 - **The machine mustn't sleep.** Nobody is watched meanwhile, and if its clock has been set back, the lost time may not count, which puts off every emergency.
 - **Saved data that's been cut short loses climbers,** as after a bad copy. The server starts without them, and at most logs a line, so check `status` after you move or restore it.
+- **The server won't start on a disk that's read-only, or whose syncs fail,** although one that's running goes on raising alarms. So don't restart it just because changes are `unsaved`. It does start on a full disk.
 - Data from before there were rests still opens, but an older build refuses what this one has saved.
+
+If it won't start on a failing disk, it exits with 1 and logs why. Nobody is being watched, so check on the climbers by other means until it's running again:
+1. Copy the whole data folder to a healthy disk, by `cp -a`, which keeps the secrets private.
+2. Start the server with `DATA` naming the copy, and `DATA_THERE=1`.
+3. Check in `status` that everyone is there, and that nobody is `resting` who should be awake. Repeat any change that was `unsaved`.
+
+If the folder can't be copied, or the copy is refused as damaged (exit code 4), start on a new folder without `DATA_THERE`. Then register everyone again, with the secrets that their devices have, and set their allowances. Rests are lost that way, so sleepers will raise alarms.
 
 ## Timing
 A climber's first check is due when they're registered, and the next ones follow an interval apart. Counting from the first check that goes unanswered:
@@ -44,6 +52,8 @@ Allowances and rests survive a restart, and the downtime counts. **If a crash lo
 - **A challenge that it finds waiting can't start a rest.** A request in answer to that one is a plain answer, with a grant of 0. Requests to later challenges are granted as usual. So is one to a challenge that `check` itself issued, unless another `check` has found that waiting.
 - **If the climber hasn't answered since the server started,** their address isn't known, and their device gets the challenge by its next hello.
 - **If a crash loses a call that wasn't yet saved,** the old deadlines come back. So after a restart, repeat any that didn't get `ok`.
+- **On a failing disk, `check`s on one connection go out five seconds apart,** since each waits for its save. To call several climbers at once, use a connection for each.
+- **It can send a challenge that's about to expire,** since a waiting one gets no more time. Even a prompt answer may then not count, and the climber has to answer the next challenge.
 
 ## Devices
 A datagram has this layout:
@@ -62,6 +72,8 @@ A device needs no clock and no memory, just a timer. demo/device.py is one, whic
 - **It sends a hello** when it starts, and at least four times an interval. If a challenge is waiting, the server replies with it. That's how a device is found at first, after it changes address and after the server restarts. A hello is never a sign of life.
 
 The server sends each challenge to where the last counted answer came from. Until it's answered, it's sent again every tenth of an interval, or every minute if that's sooner. A coordinator can call for a check, so a challenge may come at any time.
+
+**A copy of an answer that arrives first diverts the next challenge** to the address that the copy came from, even one that's called for by `check`. The real device then gets it only by its next hello.
 
 To rest, a device also has to remember one nonce.
 - **It sends `R` in place of an answer,** with the challenge's nonce and the seconds that it wants. That counts exactly when an answer would.

@@ -1,4 +1,5 @@
 # Reviews
+Both bugs below have since been fixed, and so have gaps 1, 2 and 10. README.md gives 3, 4, 9 and 11 as limits. The owner chose to leave the others as they are.
 
 ## 2027-01-06, at 9813b83
 One bug was found.

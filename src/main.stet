@@ -28,6 +28,9 @@ claim never uses Climber.issue_challenge except [
   Station.receive_wake,
 ]
 
+// Only a call for a check stops a challenge from starting a rest.
+claim never uses Climber.rule_out_rest except [Station.call_for_check]
+
 // Only these two sign a grant, and they claim that it's on disk.
 claim never uses Climber.grant_packet except [Station.repeat_grant, Station.grants_to_send]
 

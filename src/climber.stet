@@ -341,6 +341,10 @@ pub spec fn Climber.is_called(self, before: Climber, now: Moment) -> Bool {
 
 // From now on, a request in answer to the waiting challenge is a plain answer.
 pub fn Climber.rule_out_rest(edit self) {
+  claim self == Climber { ..old self, challenge: @challenge }
+  claim @challenge
+    == (old @challenge).map(waiting => Challenge { ..waiting, can_start_rest: false })
+
   if edit @challenge is some(waiting) { waiting.can_start_rest = false }
 }
 

@@ -1,22 +1,17 @@
 # Notes
 
-## Open questions about the spec
-- **Should a device go on sending a rest's `W` even after it asks for another?** Its rule is to stop then. But if every `W` so far was lost, and the new request answers a replayed challenge, the server ignores the request and the old rest runs on, against rule 12. README.md has the rule as it was given, with this as a limit. Repeating each `W` for a day would close the gap with no change to the server, but a device would have to remember several nonces.
-
 ## Rules that must always hold
 1. Only my device's correct answer to my current challenge counts as a sign of life, and it counts once. A request for a rest is such an answer. Ending a rest isn't.
-2. No replayed, duplicated, stale or forged call pushes back my emergency deadline. Nor does an answer that was held up gain me any time by arriving late.
-3. If I go quiet, I become overdue, then a warning, then an emergency, each on time, whether the server hears nothing or is flooded with junk, whatever a stranger or a watcher sends, and even while the log hangs.
+2. No replayed, duplicated, stale or forged call pushes back my emergency deadline or lengthens my rest. Nor does an answer or a request that was held up gain me any time by arriving late.
+3. If I go quiet, or don't answer after a rest, I become overdue, then a warning, then an emergency, each on time. That holds whether the server hears nothing or is flooded with junk, whatever a stranger or a watcher sends, and even while the log hangs.
 4. The coordinator is told of each step, and of each rest and its end, in order, and one who connects later learns where everyone stands.
-5. If my answer to each check reaches the server within half an interval, no alarm is raised about me.
+5. If my answer to each check reaches the server within half an interval, no alarm is raised about me. Once my device is granted a rest, none is raised until that ends, even after a crash.
 6. A restart, a failing disk or a clock that's set back doesn't make the server forget my confirmed registration or put off my emergency, but for the limits below.
 7. Only a coordinator can register, remove, wake or look up a climber, set their allowance or call for a check on them, and nobody is shown my secret.
-8. Only my own request, in answer to my current challenge, starts a rest, and it's never longer than I asked or was allowed. No replayed, altered or held-up call lengthens it, and no call from an earlier rest ends it.
-9. My device is told of a grant only once that's on disk, and not at all if my next check has fallen due by then: it gets the new challenge instead. Once it's granted a rest, no alarm is raised about me until that ends, even after a crash.
-10. If I don't answer after a rest, each step comes on time.
+8. Only my own unaltered request, in answer to my current challenge, starts a rest, and it's never longer than I asked or was allowed. One that I made before a coordinator called for a check on me never starts a rest after that.
+9. My device is told of a grant only once that's on disk, and not at all if my next check has fallen due by then: it gets the new challenge instead.
+10. Once my device has left a rest, it repeats that rest's `W` until it next asks for a rest, and no replayed challenge stops it sooner. No call from an earlier rest ends a later one.
 11. Calling for a check on someone else changes nothing for me. Calling for one on me never puts off my emergency or ends an alarm, and once it has replied `ok`, a restart doesn't undo it.
-12. Once my device has left a rest, no replayed challenge stops it from ending that rest.
-13. A request that I made before a coordinator called for a check on me never starts a rest after that call.
 
 The limits of those rules:
 - If a crash loses an early ending that wasn't yet saved, the rest comes back with its old end, until the device's next `W` arrives.

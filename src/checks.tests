@@ -3,11 +3,10 @@ import tasks
 import server/scenarios { kill, power_loss, set_disk_fault, start, write_bytes }
 import ./packet { Nonce }
 import ./scenes {
-  ask, call, check_in, exchange, hello, log_in, news, secret, send, signed, with_server,
+  ask, call, check_in, exchange, fetch_challenge, hello, log_in, news, next_challenge, secret, send,
+  signed, with_server,
 }
-import ./timeline {
-  at, expect_challenge, expect_event, nonce_for, request, restart, set_out, wait_until,
-}
+import ./timeline { at, expect_challenge, expect_event, request, restart, set_out, wait_until }
 
 with scenarios
 
@@ -20,16 +19,9 @@ fn set_out_and_answer(name: Str, interval: Int, allowance: Int = 0) -> Nonce {
   nonce
 }
 
-// The device gets a challenge within a tick or so, without asking for it. Returns its nonce.
-fn pushed_nonce(name: Str) -> Nonce {
-  challenge = call(name, [], limit: 150ms) else panic("{name} got no challenge")
-  expect challenge.bytes() == signed(:challenge, challenge.nonce, name)
-  challenge.nonce
-}
-
 fn call_for_check(name: Str) -> Nonce {
   expect send("office", "check {name}\n") == "ok\n"
-  pushed_nonce(name)
+  next_challenge(name).nonce
 }
 
 test "a check that's called for is sent at once, and the usual steps follow" {
@@ -38,7 +30,7 @@ test "a check that's called for is sent at once, and the usual steps follow" {
     expect ask("status") == "climber hal ok 2 {at(7)}\nok\n"
     wait_until(1s)
     nonce = call_for_check("hal")
-    expect nonce != first and nonce_for("hal") == nonce
+    expect nonce != first and fetch_challenge("hal").nonce == nonce
 
     expect call("relay", signed(:answer, first, "hal")) is none
     expect ask("status") == "climber hal ok 2 {at(6)}\nok\n"
@@ -85,7 +77,7 @@ test "a call for a check outlasts a crash" {
     if each(false, true) { power_loss() } else { kill() }
     start([])
     expect ask("status") == "climber kit ok 3600 {at(9001)}\nok\n"
-    expect call("asker", hello("kit"))?.kind is some(:challenge)
+    _ = fetch_challenge("kit")
   })
 }
 
@@ -95,7 +87,7 @@ test "a call for a check on someone else changes nothing for me" {
     expect send("office", "register max 3600 {secret}\n") == "ok\n"
     _ = check_in("max")
     wait_until(1s)
-    expect call_for_check("lee") == nonce_for("lee")
+    expect call_for_check("lee") == fetch_challenge("lee").nonce
     expect call("max", hello("max"), limit: 1s) is none
     expect ask("status") == "climber lee ok 3600 {at(9001)}\nclimber max ok 3600 {at(12_600)}\nok\n"
   })
@@ -124,7 +116,7 @@ test "a check that can't be saved is sent at once all the same, and a crash undo
     wait_until(1s)
     set_disk_fault(:full)
     expect exchange("office", "check ned\n") == ""
-    expect pushed_nonce("ned") != first
+    expect next_challenge("ned").nonce != first
     wait_until(5.8s)
     expect exchange("office", "") == ""
     wait_until(6s)
@@ -144,7 +136,7 @@ test "whatever fails, a call for a check that got `ok` is kept" {
     reply = simulate(() => send("office", "check ann\n"))
     power_loss()
     start([])
-    if reply == "ok\n" { expect call("asker", hello("ann"))?.kind is some(:challenge) }
+    if reply == "ok\n" { _ = fetch_challenge("ann") }
   })
 }
 
@@ -246,7 +238,7 @@ test "a later challenge can start a rest, and so can the call's own, until anoth
   with_server(() => {
     _ = hold_up_request("sam")
     expect_challenge("sam", 4s)
-    expect request("sam", nonce_for("sam"), 60) == 60
+    expect request("sam", fetch_challenge("sam").nonce, 60) == 60
     wait_until(5s)
     expect request("sam", call_for_check("sam"), 60) == 60
     expect news("desk") == ["sam resting", "sam rest_over", "sam resting"]
@@ -304,7 +296,7 @@ test "a grant that's still unsaved when a check is called for is never sent" {
     expect request("ann", first, 600) is none
     expect exchange("office", "check ann\n") == ""
     set_disk_fault(:ok)
-    for _ in 0..3 { expect call("ann", [], limit: 7s)?.kind is some(:challenge) }
+    for _ in 0..3 { _ = next_challenge("ann", 7s) }
     expect exchange("office", "") == "ok\n"
   })
 }

@@ -1,15 +1,11 @@
 import server/scenarios { checkpoint, move_clock, wait }
 import ./packet { Nonce, Packet }
 import ./scenes {
-  answer_to, ask, call, check_in, hello, news, prepare_answer, register, signed, stage_of, watch,
-  with_server,
+  answer_to, ask, call, check_in, fetch_challenge, hello, news, next_challenge, register, signed,
+  stage_of, watch, with_server,
 }
 
 with scenarios
-
-fn next_challenge(device: Str, limit: Duration) -> Packet {
-  call(device, [], limit) else panic("no challenge came")
-}
 
 test "a device that answers is sent a new challenge for each check, and raises no alarm" {
   with_server(() => {
@@ -21,7 +17,6 @@ test "a device that answers is sent a new challenge for each check, and raises n
     for _ in 0..5 {
       expect call("ann", [], limit: 58s) is none
       challenge = next_challenge("ann", 3s)
-      expect challenge.bytes() == signed(:challenge, challenge.nonce, "ann")
       expect nonces.add(challenge.nonce)
       expect call("ann", answer_to(challenge)) is none
     }
@@ -45,7 +40,7 @@ test "replayed, stale and junk calls don't put off any step" {
     register("ann")
     used = check_in("ann")
     wait(1m)
-    held_back = prepare_answer("ann")
+    held_back = answer_to(fetch_challenge("ann"))
     _ = watch("desk")
 
     since = checkpoint()
@@ -69,7 +64,7 @@ test "replayed, stale and junk calls don't put off any step" {
 test "an answer that's held back gains no time" {
   with_server(() => {
     register("ann")
-    answer = prepare_answer("ann")
+    answer = answer_to(fetch_challenge("ann"))
     wait(each(0s, 58s))
     _ = call("ann", answer)
     expect ask("status") == "climber ann ok 60 2027-03-01T09:03:30Z\nok\n"
@@ -82,7 +77,7 @@ test "copies of an answer that arrive together end an emergency once" {
     move_clock(160s)  // Waiting would leave time to try fewer orders.
     wait(200ms)
     _ = watch("desk")
-    answer = prepare_answer("ann")
+    answer = answer_to(fetch_challenge("ann"))
     simulate(only: [], () => { _ = tasks.map_index(3, i => call("relay-{i}", answer)) })
     expect news("desk") == ["ann recovered"]
     expect ask("status") == "climber ann ok 60 2027-03-01T09:06:10Z\nok\n"
@@ -99,14 +94,14 @@ test "a replay can't divert the challenges, but a device can move" {
     expect call("attacker", [], limit: 10s) is none
     expect call("moved", hello("ann")) == challenge
     _ = call("moved", answer_to(challenge))
-    expect next_challenge("moved", 61s).nonce != challenge.nonce
+    expect next_challenge("ann", 61s, device: "moved").nonce != challenge.nonce
   })
 }
 
 test "an answer is only good for its own climber and registration, even with the same secret" {
   with_server(() => {
     for name in ["ann", "bo"] { register(name) }
-    challenge = call("ann", hello("ann")) else panic("no challenge came")
+    challenge = fetch_challenge("ann")
     _ = call("ann", signed(:answer, challenge.nonce, "bo"))
     expect ask("remove ann") == "ok\n"
     register("ann")
@@ -122,7 +117,7 @@ test "a stranger gets no reply, and nor does a challenge that's sent back" {
     register("ann")
     var forged = hello("ann")
     forged[5] ^= 1
-    challenge = call("ann", hello("ann")) else panic("no challenge came")
+    challenge = fetch_challenge("ann")
     for bytes in [forged, hello("nobody"), challenge.bytes()] {
       expect call("stranger", bytes) is none
     }
@@ -147,6 +142,6 @@ test "a reply whose wait runs out is tried once more, and then dropped" {
     timeouts = each(1, 2)
     for _ in 0..timeouts { Udp.reply.answer_next(:timed_out) }
     expect (call("ann", hello("ann")) is none) == (timeouts == 2)
-    expect call("ann", hello("ann"))?.kind is some(:challenge)
+    _ = fetch_challenge("ann")
   })
 }

@@ -4,10 +4,11 @@ import server/scenarios {
   checkpoint, close, kill, move_clock, power_loss, set_disk_fault, start, wait,
 }
 import ./scenes {
-  ask, call, events_in, exchange, hello, log_in, news, secret, send, signed, watch, with_server,
+  ask, call, events_in, exchange, fetch_challenge, hello, log_in, news, next_challenge, secret,
+  send, signed, watch, with_server,
 }
 import ./timeline {
-  at, expect_challenge, expect_event, nonce_for, request, restart, seconds_in, set_out, wait_until,
+  at, expect_challenge, expect_event, request, restart, seconds_in, set_out, wait_until,
 }
 
 with scenarios
@@ -22,7 +23,7 @@ test "a rest is announced and listed, has no challenge, and is followed by the u
     expect call("ann", hello("ann"), limit: 800ms) is none
 
     expect_event("ann rest_over", 3s)
-    expect call("ann", [])?.kind is some(:challenge)
+    _ = next_challenge("ann", 100ms)
     for (step, moment) in [("overdue", 3.5s), ("warning", 4.5s), ("emergency", 5.5s)] {
       expect_event("ann {step}", moment)
     }
@@ -64,7 +65,7 @@ test "a request for no more than the interval, or beyond the allowance, is a pla
     expect request("cy", first, 600) is none
 
     expect send("office", "allow cy 2\n") == "ok\n"
-    expect request("cy", nonce_for("cy"), 600) == 0
+    expect request("cy", fetch_challenge("cy").nonce, 600) == 0
     expect_challenge("cy", 4s)
     expect news("desk") == []
   })
@@ -133,7 +134,7 @@ test "a grant isn't sent if its rest ran out before it was saved" {
     expect request("ann", nonce, 20) is none
     expect_challenge("ann", 20s)
     set_disk_fault(:ok)
-    for _ in 0..5 { expect call("ann", [], limit: 2s)?.kind is some(:challenge) }
+    for _ in 0..5 { _ = next_challenge("ann", 2s) }
   })
 }
 
@@ -283,7 +284,7 @@ test "a wake that's forged, or isn't for a rest, does nothing" {
     expect ask("wake ann") == "error not_resting\n"
     expect_challenge("ann", 10s)
 
-    second = nonce_for("ann")
+    second = fetch_challenge("ann").nonce
     expect request("ann", second, 20) == 20
     var forged = signed(:answer, second, "ann")
     forged[4] = 'W'
@@ -302,7 +303,7 @@ test "a wake doesn't divert the challenges" {
     nonce = set_out("ann", 10, allowance: 60)
     expect request("ann", nonce, 60) == 60
     expect call("relay", signed(:wake, nonce, "ann"), limit: 1s) is none
-    expect call("ann", [])?.kind is some(:challenge)
+    _ = next_challenge("ann", 100ms)
   })
 }
 
@@ -313,7 +314,7 @@ test "a device that gives up on its grant isn't sent it later" {
     expect request("ann", nonce, 60) is none
     _ = call("ann", signed(:wake, nonce, "ann"))
     set_disk_fault(:ok)
-    for _ in 0..5 { expect call("ann", [], limit: 2s)?.kind is some(:challenge) }
+    for _ in 0..5 { _ = next_challenge("ann", 2s) }
     expect news("desk").first_items(2) == ["ann resting", "ann rest_over"]
   })
 }

@@ -2,8 +2,8 @@ import server/scenarios {
   checkpoint, kill, move_clock, power_loss, send_sigterm, set_disk_fault, start, wait, write_file,
 }
 import ./scenes {
-  ask, call, check_in, events_in, log_in, news, prepare_answer, register, secret, send, stage_of,
-  watch, with_server,
+  answer_to, ask, call, check_in, events_in, fetch_challenge, log_in, news, register, secret, send,
+  stage_of, watch, with_server,
 }
 
 with scenarios
@@ -68,7 +68,7 @@ test "time goes on while the server is down, and a device finds it again" {
 test "an answer from before a crash doesn't count after it" {
   with_server(() => {
     register("ann")
-    answer = prepare_answer("ann")
+    answer = answer_to(fetch_challenge("ann"))
     if each(true, false) {
       set_disk_fault(:full)
       _ = call("ann", answer)  // It counts, but that's never saved.

@@ -86,14 +86,27 @@ pub fn call(device: Str, bytes: [u8], limit: Duration = 100ms) -> Packet? {
   packet.parse(reply) else panic("the server sent a malformed packet")
 }
 
-// Asks for a climber's challenge from a device of the same name, and returns its answer unsent.
-pub fn prepare_answer(name: Str) -> List<u8> {
-  answer_to(call(name, hello(name)) else panic("{name} got no challenge"))
+fn expect_signed_challenge(received: Packet?, name: Str) -> Packet {
+  challenge = received else panic("{name} got no challenge")
+  expect challenge.bytes() == signed(:challenge, challenge.nonce, name)
+  challenge
 }
 
-// Sends a correct answer, and returns it.
+// Gets a climber's challenge by a hello. That comes from an address of its own, so that the reply
+// can't be confused with a challenge that the server sends unasked.
+pub fn fetch_challenge(name: Str) -> Packet {
+  expect_signed_challenge(call("asker", hello(name)), name)
+}
+
+// Waits for a challenge that the server sends unasked, by default to the device of the same name.
+// The default limit allows a tick or so.
+pub fn next_challenge(name: Str, limit: Duration = 150ms, device: Str? = none) -> Packet {
+  expect_signed_challenge(call(device else name, [], limit), name)
+}
+
+// Sends a correct answer from the device of the same name, and returns it.
 pub fn check_in(name: Str) -> List<u8> {
-  answer = prepare_answer(name)
+  answer = answer_to(fetch_challenge(name))
   _ = call(name, answer)
   answer
 }

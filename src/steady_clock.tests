@@ -1,12 +1,12 @@
 import server/scenarios { kill, move_clock, start, wait }
-import ./scenes { ask, call, check_in, prepare_answer, register, stage_of, with_server }
+import ./scenes { answer_to, ask, call, check_in, fetch_challenge, register, stage_of, with_server }
 
 with scenarios
 
 test "setting the clock back puts nothing off, and times are shown as it now reads" {
   with_server(() => {
     register("ann")
-    answer = prepare_answer("ann")
+    answer = answer_to(fetch_challenge("ann"))
     move_clock(-1h)
     wait(61s)
     _ = call("ann", answer)

@@ -3,7 +3,7 @@
 import time
 import server/scenarios { close, power_loss, set_disk_fault, start, wait }
 import ./packet { Nonce, Packet }
-import ./scenes { call, hello, log_in, news, secret, send, signed, watch }
+import ./scenes { call, fetch_challenge, log_in, news, next_challenge, secret, send, signed, watch }
 
 fn origin() -> Moment {
   time.parse("2027-03-01T09:00:01Z") else panic("that's a time")
@@ -25,11 +25,7 @@ pub fn set_out(name: Str, interval: Int, allowance: Int) -> Nonce {
   expect send("office", "register {name} {interval} {secret}\n") == "ok\n"
   expect send("office", "allow {name} {allowance}\n") == "ok\n"
   expect news("desk") == ["{name} registered"]
-  nonce_for(name)
-}
-
-pub fn nonce_for(name: Str) -> Nonce {
-  (call("asker", hello(name)) else panic("{name} got no challenge")).nonce
+  fetch_challenge(name).nonce
 }
 
 // Returns the seconds in a grant, after checking the rest of it.
@@ -59,8 +55,8 @@ pub fn expect_event(event: Str, moment: Duration) {
 
 // The device gets nothing before that time, and a challenge within a few ticks of it.
 pub fn expect_challenge(name: Str, moment: Duration) {
-  challenge = call(name, [], limit: origin() + moment + 350ms - Clock.now())
-  expect challenge?.kind is some(:challenge) and Clock.now() >= origin() + moment
+  _ = next_challenge(name, limit: origin() + moment + 350ms - Clock.now())
+  expect Clock.now() >= origin() + moment
 }
 
 // The power fails, and the desk and the office connect again.

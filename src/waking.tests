@@ -2,8 +2,8 @@
 // the registration, as in `at(3)`.
 import server/scenarios { close, kill, set_disk_fault, start, wait }
 import ./packet { Nonce }
-import ./scenes { call, hello, news, signed, stage_of, watch, with_server }
-import ./timeline { nonce_for, request, restart, set_out, wait_until }
+import ./scenes { call, fetch_challenge, hello, news, signed, stage_of, watch, with_server }
+import ./timeline { request, restart, set_out, wait_until }
 
 with scenarios
 
@@ -55,7 +55,7 @@ fn two_challenges(interval: Int) -> (Nonce, Nonce) {
   first = set_out("pam", interval, allowance: 28_800)
   deliver([signed(:answer, first, "pam")])
   wait_until(1s * interval + 150ms)
-  (first, nonce_for("pam"))
+  (first, fetch_challenge("pam").nonce)
 }
 
 test "a device whose `W` is lost still ends its rest after an old challenge is replayed to it" {
@@ -79,7 +79,7 @@ test "a device ends its rest again when a crash has brought it back" {
     set_disk_fault(:full)
     deliver(device.leave_rest())
     expect news("desk") == ["quin resting", "quin rest_over"]
-    deliver(device.hear_challenge(nonce_for("quin")))
+    deliver(device.hear_challenge(fetch_challenge("quin").nonce))
 
     kill()
     set_disk_fault(:ok)

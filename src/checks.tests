@@ -3,10 +3,10 @@ import tasks
 import server/scenarios { kill, power_loss, set_disk_fault, start, write_bytes }
 import ./packet { Nonce }
 import ./scenes {
-  ask, call, check_in, exchange, fetch_challenge, hello, log_in, news, next_challenge, secret, send,
-  signed, with_server,
+  ask, call, check_in, exchange, fetch_challenge, hello, log_in, news, next_challenge,
+  restart_after, secret, send, signed, with_server,
 }
-import ./timeline { at, expect_challenge, expect_event, request, restart, set_out, wait_until }
+import ./timeline { at, expect_challenge, expect_event, expect_steps, request, set_out, wait_until }
 
 with scenarios
 
@@ -34,9 +34,7 @@ test "a check that's called for is sent at once, and the usual steps follow" {
 
     expect call("relay", signed(:answer, first, "hal")) is none
     expect ask("status") == "climber hal ok 2 {at(6)}\nok\n"
-    for (step, moment) in [("overdue", 2s), ("warning", 4s), ("emergency", 6s)] {
-      expect_event("hal {step}", moment)
-    }
+    expect_steps("hal", overdue: 2s, warning: 4s, emergency: 6s)
   })
 }
 
@@ -125,7 +123,7 @@ test "a check that can't be saved is sent at once all the same, and a crash undo
 
     // Nothing more changes, but the first call still isn't on disk.
     expect ask("check ned") == "unsaved\n"
-    restart()
+    _ = restart_after(:power_cut)
     expect ask("status") == "climber ned ok 3600 {at(12_600)}\nok\n"
   })
 }
@@ -180,7 +178,7 @@ test "calling again and again for a silent climber puts off no step, and ends no
     }
 
     expect news("desk") == []
-    restart()
+    _ = restart_after(:power_cut)
     expect ask("status") == "climber ann emergency 2 {at(5)}\nok\n"
   })
 }
@@ -228,9 +226,7 @@ test "a request to a challenge that a call for a check found waiting is a plain 
     expect request("rae", first, 28_800) == 0
     expect ask("allow rae") == "allowance 28800\nok\n"
     expect_challenge("rae", 4s)
-    for (step, moment) in [("overdue", 6s), ("warning", 10s), ("emergency", 14s)] {
-      expect_event("rae {step}", moment)
-    }
+    expect_steps("rae", overdue: 6s, warning: 10s, emergency: 14s)
   })
 }
 
@@ -282,7 +278,7 @@ test "a call for a check ends a rest, whose end is announced, and the steps coun
     expect call("relay", signed(:request(30), first, "ann")) is none
 
     expect_event("ann overdue", 11s)
-    restart()
+    _ = restart_after(:power_cut)
     expect_event("ann warning", 13s)
     expect_event("ann emergency", 15s)
     expect ask("allow ann") == "allowance 60\nok\n"

@@ -1,7 +1,10 @@
 // The whole server against a plain model, which follows README.md and shares no code with it.
-import server/scenarios { close, kill, start, wait }
+import server/scenarios { wait }
 import ./packet { Kind, Nonce }
-import ./scenes { ask, call, events_in, hello, news, secret, signed, watch, with_server }
+import ./scenes {
+  ask, call, connect_coordinators, events_in, hello, news, restart_after, secret, signed,
+  with_server,
+}
 
 with scenarios
 
@@ -131,7 +134,7 @@ fn by_climber(events: [Text]) -> List<Text> { events.sorted_by(event => event[0]
 // reply.
 fn check_against_model(actions: [Action]) {
   var model = Model {}, nonces = Map<Who, List<Nonce>>()
-  _ = watch("desk")
+  _ = connect_coordinators()
   for at, action in actions {
     var heard = List<Text>()
     before = copy model.climbers
@@ -172,10 +175,7 @@ fn check_against_model(actions: [Action]) {
         == if before.has(who) { "ok\n" } else { "error unknown_name\n" }
       :pass(pauses) => wait(1s * (pause * pauses))
       :crash => {
-        kill()
-        close("desk")
-        start([])
-        _ = watch("desk")
+        _ = restart_after(:crash)
         heard = events_in(ask("history"))
       }
     }

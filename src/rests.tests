@@ -1,14 +1,12 @@
 // Rests, on the whole server. Times count from the registration, as in `at(3)`.
 import tasks
-import server/scenarios {
-  checkpoint, close, kill, move_clock, power_loss, set_disk_fault, start, wait,
-}
+import server/scenarios { checkpoint, kill, move_clock, power_loss, set_disk_fault, start, wait }
 import ./scenes {
-  ask, call, events_in, exchange, fetch_challenge, hello, log_in, news, next_challenge, secret,
-  send, signed, watch, with_server,
+  ask, call, events_in, exchange, fetch_challenge, hello, log_in, news, next_challenge,
+  restart_after, secret, send, signed, watch, with_server,
 }
 import ./timeline {
-  at, expect_challenge, expect_event, request, restart, seconds_in, set_out, wait_until,
+  at, expect_challenge, expect_event, expect_steps, request, seconds_in, set_out, wait_until,
 }
 
 with scenarios
@@ -24,9 +22,7 @@ test "a rest is announced and listed, has no challenge, and is followed by the u
 
     expect_event("ann rest_over", 3s)
     _ = next_challenge("ann", 100ms)
-    for (step, moment) in [("overdue", 3.5s), ("warning", 4.5s), ("emergency", 5.5s)] {
-      expect_event("ann {step}", moment)
-    }
+    expect_steps("ann", overdue: 3.5s, warning: 4.5s, emergency: 5.5s)
   })
 }
 
@@ -244,7 +240,7 @@ test "a coordinator ends a rest after a crash, and the steps count from then" {
   with_server(() => {
     nonce = set_out("flo", 2, allowance: 60)
     expect request("flo", nonce, 30) == 30
-    restart()
+    _ = restart_after(:power_cut)
     expect ask("status") == "climber flo resting 2 {at(35)} {at(30)}\nok\n"
     expect events_in(ask("history")) == ["flo resting"]
     expect ask("allow flo") == "allowance 60\nok\n"
@@ -265,11 +261,11 @@ test "a device ends its rest after a crash, and that outlasts the next" {
   with_server(() => {
     nonce = set_out("ann", 10, allowance: 60)
     expect request("ann", nonce, 60) == 60
-    restart()
+    _ = restart_after(:power_cut)
     wait_until(10s)
     expect call("ann", signed(:wake, nonce, "ann")) is none
     expect news("desk") == ["ann rest_over"]
-    restart()
+    _ = restart_after(:power_cut)
     expect ask("status") == "climber ann ok 10 {at(35)}\nok\n"
     expect request("ann", nonce, 60) is none
   })
@@ -325,7 +321,7 @@ test "an early ending that isn't saved says so, and a crash brings the rest back
     set_disk_fault(:full)
     expect ask("wake ann") == "unsaved\n"
     expect news("desk") == ["ann resting", "ann rest_over"]
-    restart()
+    _ = restart_after(:power_cut)
     expect ask("status") == "climber ann resting 60 {at(240)} {at(90)}\nok\n"
   })
 }

@@ -1,5 +1,7 @@
 // Helpers for the tests that run the real main on a simulated network, disk and clock.
-import server/scenarios { close, udp_connect_to, write_bytes }
+import server/scenarios {
+  close, kill, power_loss, set_disk_fault, start, udp_connect_to, write_bytes,
+}
 import ./main
 import ./packet { Kind, Nonce, Packet }
 import ./terms
@@ -57,6 +59,13 @@ pub fn watch(connection: Str) -> Text {
   send(connection, "watch\n")
 }
 
+// Connects "desk" to watch and "office" to send commands, and returns where everyone stands.
+pub fn connect_coordinators() -> Text {
+  standings = watch("desk")
+  log_in("office")
+  standings
+}
+
 // Returns the announcements that have reached a watcher since the last call, as in "ann overdue".
 pub fn news(connection: Str) -> List<Text> { events_in(exchange(connection, "")) }
 
@@ -109,4 +118,23 @@ pub fn check_in(name: Str) -> List<u8> {
   answer = answer_to(fetch_challenge(name))
   _ = call(name, answer)
   answer
+}
+
+// ## Restarts
+
+// A crash keeps all that was written, and a power cut only what was synced.
+pub type Outage = crash | power_cut
+
+// For a scene that has called `connect_coordinators`. Stops the server, starts it on a healthy disk
+// and connects them again. Returns where everyone stands.
+pub fn restart_after(outage: Outage) -> Text {
+  match outage {
+    :crash => kill()
+    :power_cut => power_loss()
+  }
+
+  set_disk_fault(:ok)
+  for connection in ["desk", "office"] { close(connection) }
+  start([])
+  connect_coordinators()
 }

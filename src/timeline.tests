@@ -1,9 +1,11 @@
 // Helpers for scenes that follow a climber by the clock. Times count from the registration, as in
 // `at(3)`. The connection "desk" watches, and "office" sends commands.
 import time
-import server/scenarios { close, power_loss, set_disk_fault, start, wait }
+import server/scenarios { wait }
 import ./packet { Nonce, Packet }
-import ./scenes { call, fetch_challenge, log_in, news, next_challenge, secret, send, signed, watch }
+import ./scenes {
+  call, connect_coordinators, fetch_challenge, news, next_challenge, secret, send, signed,
+}
 
 fn origin() -> Moment {
   time.parse("2027-03-01T09:00:01Z") else panic("that's a time")
@@ -19,8 +21,7 @@ pub fn wait_until(moment: Duration) {
 
 // Registers a climber while the desk watches, and returns their first challenge's nonce.
 pub fn set_out(name: Str, interval: Int, allowance: Int) -> Nonce {
-  _ = watch("desk")
-  log_in("office")
+  _ = connect_coordinators()
   wait_until(0s)
   expect send("office", "register {name} {interval} {secret}\n") == "ok\n"
   expect send("office", "allow {name} {allowance}\n") == "ok\n"
@@ -53,18 +54,15 @@ pub fn expect_event(event: Str, moment: Duration) {
   expect news("desk") == [event]
 }
 
+// The climber takes each of the three steps at its time, and nothing else is heard.
+pub fn expect_steps(name: Str, overdue: Duration, warning: Duration, emergency: Duration) {
+  expect_event("{name} overdue", overdue)
+  expect_event("{name} warning", warning)
+  expect_event("{name} emergency", emergency)
+}
+
 // The device gets nothing before that time, and a challenge within a few ticks of it.
 pub fn expect_challenge(name: Str, moment: Duration) {
   _ = next_challenge(name, limit: origin() + moment + 350ms - Clock.now())
   expect Clock.now() >= origin() + moment
-}
-
-// The power fails, and the desk and the office connect again.
-pub fn restart() {
-  power_loss()
-  set_disk_fault(:ok)
-  for connection in ["desk", "office"] { close(connection) }
-  start([])
-  _ = watch("desk")
-  log_in("office")
 }

@@ -1,9 +1,9 @@
 // README.md's rule for how a device ends a rest, played against the whole server. Times count from
 // the registration, as in `at(3)`.
-import server/scenarios { close, kill, set_disk_fault, start, wait }
+import server/scenarios { set_disk_fault, wait }
 import ./packet { Nonce }
-import ./scenes { call, fetch_challenge, hello, news, signed, stage_of, watch, with_server }
-import ./timeline { request, restart, set_out, wait_until }
+import ./scenes { call, fetch_challenge, hello, news, restart_after, signed, stage_of, with_server }
+import ./timeline { request, set_out, wait_until }
 
 with scenarios
 
@@ -81,11 +81,7 @@ test "a device ends its rest again when a crash has brought it back" {
     expect news("desk") == ["quin resting", "quin rest_over"]
     deliver(device.hear_challenge(fetch_challenge("quin").nonce))
 
-    kill()
-    set_disk_fault(:ok)
-    close("desk")
-    start([])
-    expect watch("desk").starts_with("climber quin resting ")
+    expect restart_after(:crash).starts_with("climber quin resting ")
     expect_steps_from(5s, device, interval: 4s)
   })
 }
@@ -114,7 +110,7 @@ type Mishap =
   | late_request
   | hello_gets_through
   | disk_fills
-  | crash
+  | power_cut
 
 type Mishaps = List<Mishap> where it.size <= 10
 
@@ -144,7 +140,7 @@ test "once a device has left a rest, its next hello to get through leaves the cl
         :late_request => deliver([signed(:request(28_800), second, "pam")])
         :hello_gets_through => deliver(device.say_hello())
         :disk_fills => set_disk_fault(:full)
-        :crash => restart()
+        :power_cut => _ = restart_after(:power_cut)
       }
     }
 

@@ -1,7 +1,5 @@
 import server/scenarios { checkpoint, close, move_clock, wait }
-import ./scenes {
-  ask, events_in, exchange, news, register, secret, send, stage_of, watch, with_server,
-}
+import ./scenes { ask, events_in, news, register, send, stage_of, watch, with_server }
 
 with scenarios
 
@@ -59,63 +57,6 @@ test "a removal is announced, and ends the checks" {
     expect ask("remove ann") == "ok\n"
     wait(3m)
     expect news("desk") == ["ann removed"]
-  })
-}
-
-test "a watcher hears from the server when there's no news, and can't run commands" {
-  with_server(() => {
-    expect watch("desk") == "ok\n"
-    expect send("desk", "status\n") == "error watching\n"
-    wait(6m)
-    expect send("desk", "") == "alive\n".repeat(24)
-  })
-}
-
-test "a watcher who sends keep-alives of their own still hears from the server" {
-  with_server(() => {
-    _ = watch("desk")
-    var heard = ""
-    for _ in 0..5 {
-      wait(10s)
-      heard += exchange("desk", "\n")
-    }
-
-    refusal = "error watching"
-    expect heard.lines() == [refusal, "alive", refusal, "alive", refusal, refusal, "alive", refusal]
-  })
-}
-
-type Turn = listen | send_line | send_part_of_line | news
-type Turns = List<Turn> where it.size <= 14
-
-// Turns start 7 seconds apart, so in so few of them no heartbeat is due just as one starts.
-test "whatever a watcher sends, they get `alive` after each 15 seconds of silence" (turns: Turns) {
-  with_server(() => {
-    _ = watch("desk")
-    start = checkpoint().at
-    var silent_for = 0
-    for at, turn in turns {
-      match turn {
-        :listen => {}
-        :send_line => expect exchange("desk", "status\n") == "error watching\n"
-        :send_part_of_line => expect exchange("desk", "x") == "error watching\n"
-        :news => expect ask("register climber-{at} 3600 {secret}") == "ok\n"
-      }
-
-      wait(Duration.from_ms(start + 7_000 * at + 6_500 - checkpoint().at))
-      heard = exchange("desk", "")
-      wait(Duration.from_ms(start + 7_000 * (at + 1) - checkpoint().at))
-
-      silent_for = if turn is :news { 7 } else { silent_for + 7 }
-      if turn is :news {
-        expect heard.lines().size == 1 and events_in(heard) == ["climber-{at} registered"]
-      } else if silent_for > 15 {
-        expect heard == "alive\n"
-        silent_for -= 15
-      } else {
-        expect heard == ""
-      }
-    }
   })
 }
 

@@ -1,11 +1,15 @@
-// What a watcher is told when they send something. Times count from the registration.
-import server/scenarios
-import ./scenes { ask, call, check_in, exchange, hello, log_in, send, watch, with_server }
+// What a watcher hears besides announcements: heartbeats, and the reply to anything they send.
+// Times count from the registration, as in `at(3)`.
+import server/scenarios { checkpoint, wait, write_bytes }
+import ./scenes {
+  ask, call, check_in, events_in, exchange, hello, log_in, secret, send, watch, with_server,
+}
 import ./timeline { at, set_out, wait_until }
 
 with scenarios
 
 const refusal = "error watching\n"
+const alive = "alive\n"
 
 // Vic has answered, and "console" is a second watcher.
 fn set_out_and_watch() {
@@ -70,10 +74,68 @@ test "whatever a watcher sends is refused, unless they were in the last second" 
       wait_until(moment)
       is_refused = not sent.is_empty() and refusals.all(earlier => moment - earlier > 1s)
       if is_refused { refusals.push(moment) }
-      reply = scenarios.write_bytes("console", sent, 100ms)
+      reply = write_bytes("console", sent, 100ms)
       expect reply.bytes() == (if is_refused { refusal } else { "" }) and not reply.is_closed()
     }
 
     expect call("vic", hello("vic")) is none and exchange("desk", "") == ""
+  })
+}
+
+// ## Heartbeats
+
+test "a watcher hears from the server when there's no news, and can't run commands" {
+  with_server(() => {
+    expect watch("desk") == "ok\n"
+    expect send("desk", "status\n") == refusal
+    wait(6m)
+    expect send("desk", "") == alive.repeat(24)
+  })
+}
+
+test "a watcher who sends keep-alives of their own still hears from the server" {
+  with_server(() => {
+    _ = watch("desk")
+    var heard = ""
+    for _ in 0..5 {
+      wait(10s)
+      heard += exchange("desk", "\n")
+    }
+
+    expect heard == [refusal, alive, refusal, alive, refusal, refusal, alive, refusal].join("")
+  })
+}
+
+type Turn = listen | send_line | send_part_of_line | news
+type Turns = List<Turn> where it.size <= 14
+
+// Turns start 7 seconds apart, so in so few of them no heartbeat is due just as one starts.
+test "whatever a watcher sends, they get `alive` after each 15 seconds of silence" (turns: Turns) {
+  with_server(() => {
+    _ = watch("desk")
+    start = checkpoint().at
+    var silent_for = 0
+    for at, turn in turns {
+      match turn {
+        :listen => {}
+        :send_line => expect exchange("desk", "status\n") == refusal
+        :send_part_of_line => expect exchange("desk", "x") == refusal
+        :news => expect ask("register climber-{at} 3600 {secret}") == "ok\n"
+      }
+
+      wait(Duration.from_ms(start + 7_000 * at + 6_500 - checkpoint().at))
+      heard = exchange("desk", "")
+      wait(Duration.from_ms(start + 7_000 * (at + 1) - checkpoint().at))
+
+      silent_for = if turn is :news { 7 } else { silent_for + 7 }
+      if turn is :news {
+        expect heard.lines().size == 1 and events_in(heard) == ["climber-{at} registered"]
+      } else if silent_for > 15 {
+        expect heard == alive
+        silent_for -= 15
+      } else {
+        expect heard == ""
+      }
+    }
   })
 }

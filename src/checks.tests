@@ -147,6 +147,32 @@ test "a grant of 0 isn't repeated once a check has been called for" {
   })
 }
 
+test "after a restart, a check that's called for is only sent once the device has answered again" {
+  with_server(() => {
+    _ = set_out_and_answer("zoe", 3600)
+    _ = restart_after(:shutdown)
+    expect send("office", "check zoe\n") == "ok\n"
+    expect call("zoe", [], limit: 1s) is none
+
+    nonce = fetch_challenge("zoe").nonce
+    answer("zoe", nonce)
+    expect call_for_check("zoe") != nonce
+  })
+}
+
+test "a check that's called for is sent again each minute, however long the interval" {
+  with_server(() => {
+    _ = set_out_and_answer("abe", 3600)
+    wait_until(1s)
+    nonce = call_for_check("abe")
+    for moment in [61s, 121s] {
+      wait_until(moment - 10ms)
+      expect call("abe", [], limit: 10ms) is none
+      expect next_challenge("abe", 500ms).nonce == nonce
+    }
+  })
+}
+
 // ## A check that's already due
 
 test "a second call sends the same challenge again, and an answer on its way still counts" {
@@ -247,6 +273,22 @@ test "a later challenge can start a rest, and so can the call's own, until anoth
     expect request("sam", nonce, 60) == 0
     expect_challenge("sam", 10s)
     expect news("desk") == ["sam rest_over"]
+  })
+}
+
+test "once the challenge that a call for a check found has expired, the next can start a rest" {
+  with_server(() => {
+    first = set_out("yan", 4, allowance: 60)
+    wait_until(1s)
+    expect send("office", "check yan\n") == "ok\n"
+    expect_event("yan overdue", 2s)
+    wait_until(4.5s)
+    expect request("yan", first, 60) is none
+
+    wait_until(5s)
+    second = fetch_challenge("yan").nonce
+    expect second != first and request("yan", second, 60) == 60
+    expect news("desk") == ["yan recovered", "yan resting"]
   })
 }
 

@@ -215,6 +215,33 @@ test "setting the clock back doesn't lengthen a rest, whose end is shown as the 
   })
 }
 
+test "a climber who's removed and registered again has no rest, grant or allowance left" {
+  with_server(() => {
+    nonce = set_out("wes", 2, allowance: 60)
+    expect request("wes", nonce, 60) == 60
+
+    // Each exchange above took a tenth of a second, so the new deadlines count from 1 s.
+    wait_until(1s)
+    expect send("office", "remove wes\nregister wes 2 {secret}\n") == "ok\nok\n"
+    expect send("office", "allow wes\n") == "allowance 0\nok\n"
+    expect request("wes", nonce, 60) is none and call("wes", signed(:wake, nonce, "wes")) is none
+    expect news("desk") == ["wes resting", "wes removed", "wes registered"]
+    expect_steps("wes", overdue: 2s, warning: 4s, emergency: 6s)
+  })
+}
+
+test "a registration that's repeated during a rest changes nothing, whether or not it matches" {
+  with_server(() => {
+    expect request("xia", set_out("xia", 2, allowance: 60), 4) == 4
+    expect news("desk") == ["xia resting"]
+    wait_until(1s)
+    expect send("office", "register xia 2 {secret.upper_ascii()}\n") == "ok\n"
+    expect send("office", "register xia 3 {secret}\n") == "error name_taken\n"
+    expect ask("status") == "climber xia resting 2 {at(9)} {at(4)}\nok\n"
+    expect_event("xia rest_over", 4s)
+  })
+}
+
 // ## Ending a rest early
 
 test "a device ends its rest, and no call from that one touches the next" {

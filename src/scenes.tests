@@ -1,6 +1,6 @@
 // Helpers for the tests that run the real main on a simulated network, disk and clock.
 import server/scenarios {
-  close, kill, power_loss, set_disk_fault, start, udp_connect_to, write_bytes,
+  close, kill, power_loss, send_sigterm, set_disk_fault, start, udp_connect_to, write_bytes,
 }
 import ./main
 import ./packet { Kind, Nonce, Packet }
@@ -122,13 +122,15 @@ pub fn check_in(name: Str) -> List<u8> {
 
 // ## Restarts
 
-// A crash keeps all that was written, and a power cut only what was synced.
-pub type Outage = crash | power_cut
+// A shutdown is by a signal. A crash keeps all that was written, and a power cut only what was
+// synced.
+pub type Outage = shutdown | crash | power_cut
 
 // For a scene that has called `connect_coordinators`. Stops the server, starts it on a healthy disk
 // and connects them again. Returns where everyone stands.
 pub fn restart_after(outage: Outage) -> Text {
   match outage {
+    :shutdown => send_sigterm()
     :crash => kill()
     :power_cut => power_loss()
   }

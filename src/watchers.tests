@@ -2,7 +2,8 @@
 // Times count from the registration, as in `at(3)`.
 import server/scenarios { checkpoint, wait, write_bytes }
 import ./scenes {
-  ask, call, check_in, events_in, exchange, hello, log_in, secret, send, watch, with_server,
+  ask, call, check_in, connect_coordinators, events_in, exchange, hello, log_in, register, secret,
+  send, watch, with_server,
 }
 import ./timeline { at, set_out, wait_until }
 
@@ -137,5 +138,22 @@ test "whatever a watcher sends, they get `alive` after each 15 seconds of silenc
         expect heard == ""
       }
     }
+  })
+}
+
+test "five minutes of silence close a coordinator's connection, but not a watcher's" {
+  with_server(() => {
+    wait_until(0s)
+    _ = connect_coordinators()
+    wait_until(299.9s)
+    early = write_bytes("office", "", 100ms)
+    expect early.bytes() == "" and not early.is_closed()
+    late = write_bytes("office", "", 500ms)
+    expect late.bytes() == "" and late.is_closed()
+
+    wait_until(301s)
+    expect exchange("desk", "") == alive.repeat(20)
+    register("bea")
+    expect exchange("desk", "") == "event bea registered {at(301)}\n"
   })
 }

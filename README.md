@@ -1,6 +1,6 @@
 # Climber Check Call Monitor
 
-A base station for climbers whose devices check in over UDP. For each check it sends a new random challenge, which the device answers with a code made from its secret. Missed replies move a climber from overdue to warning to emergency, and each step is announced to the coordinators, who connect over TCP. A replayed, duplicated or stale call never puts off an emergency. A climber who needs to sleep can ask for a rest, within a limit that a coordinator sets. After an avalanche, a coordinator can call for a check at once.
+A base station for climbers whose devices check in over UDP. For each check it sends a new random challenge, which the device answers with a code made from its secret. Missed replies move a climber from overdue to warning to emergency, and each step is announced to the coordinators, who connect over TCP. A replayed, duplicated or stale call never puts off an emergency. A climber who needs to sleep can ask for a rest, within a limit that a coordinator sets. After an avalanche, a coordinator can order a *spot check*, which is due at once.
 
 ## Running it
 Build it with `stet build`. Then, in bash:
@@ -46,13 +46,13 @@ An answer may ask for a rest. The grant is the smaller of the request and the cl
 
 Allowances and rests survive a restart, and the downtime counts. **If a crash loses an early ending that wasn't yet saved, the rest comes back with its old end,** and no alarm is raised until then. A device that has left the rest ends it again with its next hello, but it may be out of reach. So after a restart, look for `resting` climbers who should be awake.
 
-`check` brings a climber's next check forward to now. It's an ordinary check, so the table above counts from then, and the call isn't announced. `status` shows the earlier EMERGENCY_AT, which moves on when the answer comes.
+`check` brings a climber's next check forward to now. It's an ordinary check, so the table above counts from then, and it isn't announced. `status` shows the earlier EMERGENCY_AT, which moves on when the answer comes.
 - **It ends a rest,** as `wake` does, and `rest_over` is announced.
-- **If a check is already due,** no deadline moves, and the waiting challenge is sent again. Its answer may have been made before your call, so for a fresh sign of life, call again once it has come.
+- **If a check is already due,** no deadline moves, and the waiting challenge is sent again. Its answer may have been made before your spot check, so for a fresh sign of life, order another once it has come.
 - **A challenge that it finds waiting can't start a rest.** A request in answer to that one is a plain answer, with a grant of 0. Requests to later challenges are granted as usual. So is one to a challenge that `check` itself issued, unless another `check` has found that waiting.
 - **If the climber hasn't answered since the server started,** their address isn't known, and their device gets the challenge by its next hello.
-- **If a crash loses a call that wasn't yet saved,** the old deadlines come back. So after a restart, repeat any that didn't get `ok`.
-- **On a failing disk, `check`s on one connection go out five seconds apart,** since each waits for its save. To call several climbers at once, use a connection for each.
+- **If a crash loses a spot check that wasn't yet saved,** the old deadlines come back. So after a restart, repeat any that didn't get `ok`.
+- **On a failing disk, `check`s on one connection go out five seconds apart,** since each waits for its save. To check on several climbers at once, use a connection for each.
 - **It can send a challenge that's about to expire,** since a waiting one gets no more time. Even a prompt answer may then not count, and the climber has to answer the next challenge.
 
 ## Devices
@@ -71,9 +71,9 @@ A device needs no clock and no memory, just a timer. demo/device.py is one, whic
 - **It answers each challenge** whose code is right, by sending the same nonce back in an answer.
 - **It sends a hello** when it starts, and at least four times an interval. If a challenge is waiting, the server replies with it. That's how a device is found at first, after it changes address and after the server restarts. A hello is never a sign of life.
 
-The server sends each challenge to where the last counted answer came from. Until it's answered, it's sent again every tenth of an interval, or every minute if that's sooner. A coordinator can call for a check, so a challenge may come at any time.
+The server sends each challenge to where the last counted answer came from. Until it's answered, it's sent again every tenth of an interval, or every minute if that's sooner. A coordinator can order a spot check, so a challenge may come at any time.
 
-**A copy of an answer that arrives first diverts the next challenge** to the address that the copy came from, even one that's called for by `check`. The real device then gets it only by its next hello.
+**A copy of an answer that arrives first diverts the next challenge** to the address that the copy came from, even a spot check's. The real device then gets it only by its next hello.
 
 To rest, a device also has to remember one nonce.
 - **It sends `R` in place of an answer,** with the challenge's nonce and the seconds that it wants. That counts exactly when an answer would.
@@ -127,9 +127,9 @@ Most of these are about the *station*, the part of the server that keeps the cli
 - Each nonce is 16 random bytes, drawn just for its challenge.
 - Only current challenges are handed out. A hello gets the waiting one exactly when it's signed with the climber's secret. Whenever one is due to be sent, it's addressed to where the last counted answer came from. That it isn't sent too often is only tested.
 - A new name is accepted while there are fewer than 10,000 climbers, with its first check due at once. Repeating a registration changes nothing. A registration or a removal leaves everyone else as they were.
-- While the server runs, nothing but a removal can forget a climber, and nothing but a call that counts can make their deadlines later. Only ending a rest or calling for a check makes them earlier.
+- While the server runs, nothing but a removal can forget a climber, and nothing but a call that counts can make their deadlines later. Only ending a rest or a spot check makes them earlier.
 
-**Calling for a check**
+**Spot checks**
 - After `check`, the climber has a check due and a current challenge, and any rest is over. The challenge is ready to send if the device's address is known. A check that wasn't yet due counts from now. One that was already due keeps its deadlines, and its challenge if that's still current.
 - It never puts off an emergency or ends an alarm. The climber has half an interval to answer a new check, counted from the command and not from when their device hears of it. An answer or a request that would have counted still does.
 - After `check`, no request that would have counted before it can get a rest from that challenge. Every new challenge can start a rest, even one that `check` issues.
@@ -154,12 +154,12 @@ Most of these are about the *station*, the part of the server that keeps the cli
 - The code that raises and sends the alarms never uses a file, even through a library. That a save or a log that hangs can't hold it up is only tested. Warnings from Stet's runtime go straight to the log, so those aren't covered, but for one: no datagram is too large for the server to receive, so the runtime never has to warn of dropping it.
 
 **Logins and secrets**
-- Only a coordinator's connection registers, removes, wakes or lists climbers, calls for a check, or sets or reads an allowance, and it can't reach the station until Stet's library has accepted its token.
+- Only a coordinator's connection registers, removes, wakes or lists climbers, orders a spot check, or sets or reads an allowance, and it can't reach the station until Stet's library has accepted its token.
 - Its commands can't read the store or any file, and the lists, allowances and announcements that they can read would be the same if everyone had other secrets. The reply to a repeated registration depends on the secret only by whether it's the very same one. This doesn't cover how long a reply takes, or the log. A device's challenges and grants are signed with its secret, and HMAC is what keeps that hidden.
 
 ## What's only tested
-- On a simulated network, disk and clock: the packet layout, that ticks happen, that challenges reach devices and steps reach the coordinators and the log, heartbeats, the wording of replies, that the log shows no secret, and restarts, power cuts, failing disks, changes of date and data from before there were rests. Generated runs of registrations, removals, answers, rests, early endings, calls for a check, replays, pauses and crashes are compared with a plain model, in src/main.tests. The rule for how a device ends a rest is played against the server in src/waking.tests. Nothing here can check that a real device follows it.
-- On the built program, by the scripts in test/ and slow/: that steps come on time in a flood of junk and replays, with 10,000 climbers, while up to 100 watchers send without pause, and while the disk or the log hangs, even if junk of many kinds and sizes arrives while the log does. They allow a second, and it's usually about a tenth or less. Also that 10,000 rests outlast a crash, that 10,000 calls for a check reach their devices and outlast one too, that a grant waits for a slow sync, and that a shutdown saves what it can, and ends even if a disk hangs.
+- On a simulated network, disk and clock: the packet layout, that ticks happen, that challenges reach devices and steps reach the coordinators and the log, heartbeats, the wording of replies, that the log shows no secret, and restarts, power cuts, failing disks, changes of date and data from before there were rests. Generated runs of registrations, removals, answers, rests, early endings, spot checks, replays, pauses and crashes are compared with a plain model, in src/main.tests. The rule for how a device ends a rest is played against the server in src/waking.tests. Nothing here can check that a real device follows it.
+- On the built program, by the scripts in test/ and slow/: that steps come on time in a flood of junk and replays, with 10,000 climbers, while up to 100 watchers send without pause, and while the disk or the log hangs, even if junk of many kinds and sizes arrives while the log does. They allow a second, and it's usually about a tenth or less. Also that 10,000 rests outlast a crash, that 10,000 spot checks reach their devices and outlast one too, that a grant waits for a slow sync, and that a shutdown saves what it can, and ends even if a disk hangs.
 
 ## What's checked at run time
 That a reader asks only for announcements that exist. A bug there would end the process.

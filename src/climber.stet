@@ -322,12 +322,12 @@ pub fn Climber.end_rest(edit self, now: Moment) -> Bool {
   true
 }
 
-// ## Calling for a check
+// ## Spot checks
 
-// What calling for a check at `now` makes of a climber. One is due, and has a challenge, which is
+// What a spot check at `now` makes of a climber. A check is due, and has a challenge, which is
 // new unless there was a current one. That one can no longer start a rest. They aren't resting, and
 // no step is taken early.
-pub spec fn Climber.is_called(self, before: Climber, now: Moment) -> Bool {
+pub spec fn Climber.is_spot_checked(self, before: Climber, now: Moment) -> Bool {
   @has_terms_of(before)
     and @due == min(before.due, now)
     and @grant == (if now < before.due { none } else { before.grant })

@@ -72,7 +72,7 @@ fn run(edit connection: listener.Connection, command: Command) {
     Base.allow,
     Base.allowance_of,
     Base.wake,
-    Base.call_for_check,
+    Base.spot_check,
     Base.standings,
     Base.next_announcement,
     Base.announcements_from,
@@ -96,7 +96,7 @@ fn run(edit connection: listener.Connection, command: Command) {
     })
     :wake(name) => connection.send(reply_to_change(name, Base.wake(name, steady_clock.now())))
     :check(name) =>
-      connection.send(reply_to_change(name, Base.call_for_check(name, steady_clock.now())))
+      connection.send(reply_to_change(name, Base.spot_check(name, steady_clock.now())))
     :status => send_standings(edit connection, Base.standings())
     :history => send_history(edit connection)
     :watch => watch(edit connection)

@@ -24,12 +24,12 @@ claim never uses Climber.issue_challenge except [
   Station.register,
   Station.tick,
   Station.wake,
-  Station.call_for_check,
+  Station.spot_check,
   Station.receive_wake,
 ]
 
-// Only a call for a check stops a challenge from starting a rest.
-claim never uses Climber.rule_out_rest except [Station.call_for_check]
+// Only a spot check stops a challenge from starting a rest.
+claim never uses Climber.rule_out_rest except [Station.spot_check]
 
 // Only these two sign a grant, and they claim that it's on disk.
 claim never uses Climber.grant_packet except [Station.repeat_grant, Station.grants_to_send]
@@ -40,7 +40,7 @@ claim never uses Base.remove except [coordinator.handle_connection]
 claim never uses Base.allow except [coordinator.handle_connection]
 claim never uses Base.allowance_of except [coordinator.handle_connection]
 claim never uses Base.wake except [coordinator.handle_connection]
-claim never uses Base.call_for_check except [coordinator.handle_connection]
+claim never uses Base.spot_check except [coordinator.handle_connection]
 claim never uses Base.standings except [coordinator.handle_connection]
 
 // The runtime reports a datagram that's too large for a receive straight to the log, which may
@@ -89,7 +89,7 @@ fn serve(options: Options, tokens: config.Tokens) {
   Base.stop()
 }
 
-// A call to a stalled disk blocks its whole core, so the store and the log each have their own.
+// A write to a stalled disk blocks its whole core, so the store and the log each have their own.
 fn run(options: Options, tokens: config.Tokens) {
   cores.each(3, core => match core {
     0 => with Log = QueuedLog {} { serve(options, tokens) }

@@ -210,7 +210,7 @@ test "the server follows the model from the middle of a second rest" (actions: A
   with_server(() => check_against_model(second_rest + actions))
 }
 
-test "the server follows the model from a call for a check that finds one due" (actions: Actions) {
+test "the server follows the model from a spot check that finds a check due" (actions: Actions) {
   set_time_limit(120s)
   opening: List<Action> = [:register(:ann), :allow(:ann, 5), :prepare(:ann), :check(:ann)]
   with_server(() => check_against_model(opening + actions + [:request(:ann, 5)]))
@@ -265,7 +265,7 @@ test "a long day: replays, a recovery, a crash in an emergency and a name that's
   ]))
 }
 
-test "an avalanche: checks that are called for early, twice, in an alarm and in a rest" {
+test "an avalanche: spot checks that come early, twice, in an alarm and in a rest" {
   with_server(() => check_against_model([
     :register(:ann),
     :register(:bo),

@@ -82,7 +82,7 @@ test "an answer from before a crash doesn't count after it" {
   })
 }
 
-// A blocked call stops every core of a scene, so a disk that hangs is tried on the built program,
+// A blocked write stops every core of a scene, so a disk that hangs is tried on the built program,
 // by test/stalled_writes.py and slow/stalled_syncs.py.
 test "a failing disk stops neither check-ins nor alarms, and saving resumes" {
   with_server(() => {

@@ -66,7 +66,7 @@ pub fn connect_coordinators() -> Text {
   standings
 }
 
-// Returns the announcements that have reached a watcher since the last call, as in "ann overdue".
+// Returns the announcements that have reached a watcher since they last read, as in "ann overdue".
 pub fn news(connection: Str) -> List<Text> { events_in(exchange(connection, "")) }
 
 pub fn events_in(text: Str) -> List<Text> {
@@ -126,7 +126,7 @@ pub fn check_in(name: Str) -> List<u8> {
 // synced.
 pub type Outage = shutdown | crash | power_cut
 
-// For a scene that has called `connect_coordinators`. Stops the server, starts it on a healthy disk
+// For a scene that began with `connect_coordinators`. Stops the server, starts it on a healthy disk
 // and connects them again. Returns where everyone stands.
 pub fn restart_after(outage: Outage) -> Text {
   match outage {

@@ -25,7 +25,7 @@ pub locked port Base = Station {
   allow,
   allowance_of,
   wake,
-  call_for_check,
+  spot_check,
   standings,
   tick,
   reply_to_hello,
@@ -68,7 +68,7 @@ pub type Station {
     register,
     remove,
     wake,
-    call_for_check,
+    spot_check,
     tick,
     receive_answer,
     receive_wake,
@@ -105,9 +105,9 @@ pub type Station {
     identical(@unsaved_grants, old @unsaved_grants)
   }
 
-  // Nothing but a removal, an answer, ending a rest or calling for a check can forget a climber or
+  // Nothing but a removal, an answer, ending a rest or a spot check can forget a climber or
   // move their deadlines. `allow` claims to change just the allowance.
-  claim every method except [remove, allow, wake, call_for_check, receive_answer, receive_wake] {
+  claim every method except [remove, allow, wake, spot_check, receive_answer, receive_wake] {
     every name, climber in old @climbers { @record_of(name) == climber.record() }
   }
 
@@ -355,12 +355,13 @@ fn end_rest(
   true
 }
 
+// Carries out a coordinator's `check`.
 // Brings the climber's next check forward to now, which ends any rest. If it's already due, its
 // challenge is just sent again, since a new one would void an answer that's on its way.
-pub fn Station.call_for_check(edit self, name: Name, now: Moment) -> Refusal? {
+pub fn Station.spot_check(edit self, name: Name, now: Moment) -> Refusal? {
   claim match (old @climbers).get(name) {
     some(before) =>
-      result is none and @climbers.get(name) is some(after) and after.is_called(before, now)
+      result is none and @climbers.get(name) is some(after) and after.is_spot_checked(before, now)
     none => result is some(:unknown_name) and identical(self, old self)
   }
 
@@ -404,7 +405,7 @@ pub fn Station.call_for_check(edit self, name: Name, now: Moment) -> Refusal? {
 
   edit climber = @climbers.get(name) else return :unknown_name
 
-  // A request may be on its way, from before whatever prompted this call.
+  // A request may be on its way, from before whatever prompted this spot check.
   climber.rule_out_rest()
 
   // A rest may have run out since the last tick, and there's no challenge until that's announced.
@@ -746,7 +747,7 @@ pub fn Station.repeat_grant(self, request: Packet, now: Moment) -> Packet? {
 
 pub fn Station.has_grants_to_send(self) -> Bool { not @unsent_grants.is_empty() }
 
-// Returns the grants that have reached the disk since the last call.
+// Returns the grants that have reached the disk since it was last asked.
 pub fn Station.grants_to_send(edit self, now: Moment) -> List<(net.Peer, Packet)> {
   claim identical(self, Station { ..old self, unsent_grants: Set() })
 

@@ -22,12 +22,12 @@ test "two stations with the same climbers and times issue different challenges" 
   }
 }
 
-test "a check that's called for as a rest ends, before the next tick, is never later than its end" {
+test "a spot check as a rest ends, before the next tick, is never later than its end" {
   end = start + 10m
   grant = Grant { nonce: List.filled(16, u8(1)), seconds: 600 }
   var station = Station.restore([("ann", Record { secret, interval: 1m, due: end, grant })], start)
   now = end + each(-1us, 0s, 1us)
-  expect station.call_for_check("ann", now) is none and station.nonce_for("ann", now) is not none
+  expect station.spot_check("ann", now) is none and station.nonce_for("ann", now) is not none
   expect station.standings().climbers[0].emergency_at == min(now, end) + 150s
   expect station.announcements_from(1).announcements.map(each => each.event) == [:rest_over]
 }

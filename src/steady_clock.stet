@@ -50,7 +50,7 @@ pub fn SteadyClock.read(edit self) -> Reading {
   claim result == @latest and last Clock.monotonic returned monotonic and @monotonic == monotonic
   claim result.now >= old @latest.now + (@monotonic - old @monotonic)
 
-  // In the other order, a pause between the two calls would be counted twice.
+  // In the other order, a pause between the two readings would be counted twice.
   wall = Clock.now()
   @advance(wall, Clock.monotonic())
   @latest

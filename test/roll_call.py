@@ -1,6 +1,6 @@
 #!/usr/bin/env -S python3 -B
-"""A check is called for on the most climbers, with the longest names and interval. Each device gets
-its challenge without asking, and every call outlasts a crash."""
+"""A spot check is ordered on the most climbers, with the longest names and interval. Each device gets
+its challenge without asking, and every spot check outlasts a crash."""
 import concurrent.futures
 import datetime
 import socket
@@ -12,7 +12,7 @@ MAX_CLIMBERS, YEAR, TEAM_SIZE = 10_000, 31_536_000, 40
 names = [f"{number:032}" for number in range(MAX_CLIMBERS)]
 
 
-def call_team(team):
+def spot_check_team(team):
     """A team's devices share an address. Returns how long the last challenge took to come."""
     desk, answered = Coordinator(), {}
     with socket.socket(type=socket.SOCK_DGRAM) as device:
@@ -29,19 +29,19 @@ def call_team(team):
 
         for name in team:
             assert desk.ask(f"check {name}") == ["ok"]
-        called = time.monotonic()
+        ordered = time.monotonic()
         for _ in team:
             challenge = device.recv(128)
             nonce, name = challenge[5:21], challenge[21:-32].decode()
             assert challenge == signed(b"C", nonce, name) and nonce != answered.pop(name)
-        return time.monotonic() - called
+        return time.monotonic() - ordered
 
 
 with server():
     started = time.time()
     teams = [names[at : at + TEAM_SIZE] for at in range(0, MAX_CLIMBERS, TEAM_SIZE)]
     with concurrent.futures.ThreadPoolExecutor(50) as pool:
-        longest_wait = max(pool.map(call_team, teams))
+        longest_wait = max(pool.map(spot_check_team, teams))
     print(f"{time.time() - started:.1f} s, and the longest wait was {longest_wait * 1000:.0f} ms")
     assert longest_wait < 1
 

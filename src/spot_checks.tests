@@ -1,4 +1,4 @@
-// Calling for a check, on the whole server. Times count from the registration, as in `at(3)`.
+// Spot checks, on the whole server. Times count from the registration, as in `at(3)`.
 import tasks
 import server/scenarios { kill, power_loss, set_disk_fault, start, write_bytes }
 import ./packet { Nonce }
@@ -19,17 +19,17 @@ fn set_out_and_answer(name: Str, interval: Int, allowance: Int = 0) -> Nonce {
   nonce
 }
 
-fn call_for_check(name: Str) -> Nonce {
+fn spot_check(name: Str) -> Nonce {
   expect send("office", "check {name}\n") == "ok\n"
   next_challenge(name).nonce
 }
 
-test "a check that's called for is sent at once, and the usual steps follow" {
+test "a spot check is sent at once, and the usual steps follow" {
   with_server(() => {
     first = set_out_and_answer("hal", 2)
     expect ask("status") == "climber hal ok 2 {at(7)}\nok\n"
     wait_until(1s)
-    nonce = call_for_check("hal")
+    nonce = spot_check("hal")
     expect nonce != first and fetch_challenge("hal").nonce == nonce
 
     expect call("relay", signed(:answer, first, "hal")) is none
@@ -38,12 +38,12 @@ test "a check that's called for is sent at once, and the usual steps follow" {
   })
 }
 
-test "after an answer, the next check is due an interval after the one that was called for" {
+test "after an answer, the next check is due an interval after the spot check" {
   with_server(() => {
     _ = set_out_and_answer("ida", 4)
     expect ask("status") == "climber ida ok 4 {at(14)}\nok\n"
     wait_until(1s)
-    nonce = call_for_check("ida")
+    nonce = spot_check("ida")
     expect ask("status") == "climber ida ok 4 {at(11)}\nok\n"
 
     wait_until(2s)
@@ -55,18 +55,18 @@ test "after an answer, the next check is due an interval after the one that was 
   })
 }
 
-test "a check that's called for can be answered with a request for a rest" {
+test "a spot check can be answered with a request for a rest" {
   with_server(() => {
     _ = set_out_and_answer("jo", 2, allowance: 60)
     wait_until(1s)
-    expect request("jo", call_for_check("jo"), 4) == 4
+    expect request("jo", spot_check("jo"), 4) == 4
     expect news("desk") == ["jo resting"]
     expect_event("jo rest_over", 5s)
     expect ask("allow jo") == "allowance 60\nok\n"
   })
 }
 
-test "a call for a check outlasts a crash" {
+test "a spot check outlasts a crash" {
   with_server(() => {
     _ = set_out_and_answer("kit", 3600)
     expect ask("status") == "climber kit ok 3600 {at(12_600)}\nok\n"
@@ -79,19 +79,19 @@ test "a call for a check outlasts a crash" {
   })
 }
 
-test "a call for a check on someone else changes nothing for me" {
+test "a spot check on someone else changes nothing for me" {
   with_server(() => {
     _ = set_out_and_answer("lee", 3600)
     expect send("office", "register max 3600 {secret}\n") == "ok\n"
     _ = check_in("max")
     wait_until(1s)
-    expect call_for_check("lee") == fetch_challenge("lee").nonce
+    expect spot_check("lee") == fetch_challenge("lee").nonce
     expect call("max", hello("max"), limit: 1s) is none
     expect ask("status") == "climber lee ok 3600 {at(9001)}\nclimber max ok 3600 {at(12_600)}\nok\n"
   })
 }
 
-test "a call for a check needs a login and one known name" {
+test "a spot check needs a login and one known name" {
   with_server(() => {
     _ = set_out_and_answer("max", 3600)
     expect send("office", "check zed\n") == "error unknown_name\n"
@@ -108,7 +108,7 @@ test "a call for a check needs a login and one known name" {
   })
 }
 
-test "a check that can't be saved is sent at once all the same, and a crash undoes it" {
+test "a spot check that can't be saved is sent at once all the same, and a crash undoes it" {
   with_server(() => {
     first = set_out_and_answer("ned", 3600)
     wait_until(1s)
@@ -121,14 +121,14 @@ test "a check that can't be saved is sent at once all the same, and a crash undo
     expect exchange("office", "") == "unsaved\n"
     expect ask("status") == "climber ned ok 3600 {at(9001)}\nok\n"
 
-    // Nothing more changes, but the first call still isn't on disk.
+    // Nothing more changes, but the first spot check still isn't on disk.
     expect ask("check ned") == "unsaved\n"
     _ = restart_after(:power_cut)
     expect ask("status") == "climber ned ok 3600 {at(12_600)}\nok\n"
   })
 }
 
-test "whatever fails, a call for a check that got `ok` is kept" {
+test "whatever fails, a spot check that got `ok` is kept" {
   with_server(() => {
     _ = set_out_and_answer("ann", 3600)
     reply = simulate(() => send("office", "check ann\n"))
@@ -138,16 +138,16 @@ test "whatever fails, a call for a check that got `ok` is kept" {
   })
 }
 
-test "a grant of 0 isn't repeated once a check has been called for" {
+test "a grant of 0 isn't repeated after a spot check" {
   with_server(() => {
     first = set_out("ann", 60, allowance: 0)
     expect request("ann", first, 600) == 0
-    expect call_for_check("ann") != first
+    expect spot_check("ann") != first
     expect call("relay", signed(:request(600), first, "ann")) is none
   })
 }
 
-test "after a restart, a check that's called for is only sent once the device has answered again" {
+test "after a restart, a spot check is only sent once the device has answered again" {
   with_server(() => {
     _ = set_out_and_answer("zoe", 3600)
     _ = restart_after(:shutdown)
@@ -156,15 +156,15 @@ test "after a restart, a check that's called for is only sent once the device ha
 
     nonce = fetch_challenge("zoe").nonce
     answer("zoe", nonce)
-    expect call_for_check("zoe") != nonce
+    expect spot_check("zoe") != nonce
   })
 }
 
-test "a check that's called for is sent again each minute, however long the interval" {
+test "a spot check is sent again each minute, however long the interval" {
   with_server(() => {
     _ = set_out_and_answer("abe", 3600)
     wait_until(1s)
-    nonce = call_for_check("abe")
+    nonce = spot_check("abe")
     for moment in [61s, 121s] {
       wait_until(moment - 10ms)
       expect call("abe", [], limit: 10ms) is none
@@ -175,14 +175,14 @@ test "a check that's called for is sent again each minute, however long the inte
 
 // ## A check that's already due
 
-test "a second call sends the same challenge again, and an answer on its way still counts" {
+test "a second spot check sends the same challenge again, and an answer on its way still counts" {
   with_server(() => {
     _ = set_out_and_answer("ann", 3600)
     wait_until(1s)
-    nonce = call_for_check("ann")
+    nonce = spot_check("ann")
     wait_until(10s)
     expect call("ann", []) is none
-    expect call_for_check("ann") == nonce
+    expect spot_check("ann") == nonce
     expect call("ann", [], limit: 5s) is none
     expect ask("status") == "climber ann ok 3600 {at(9001)}\nok\n"
 
@@ -192,7 +192,7 @@ test "a second call sends the same challenge again, and an answer on its way sti
   })
 }
 
-test "calling again and again for a silent climber puts off no step, and ends no alarm" {
+test "repeated spot checks on a silent climber put off no step, and end no alarm" {
   with_server(() => {
     _ = set_out("ann", 2, allowance: 0)
     for (step, moment) in [("overdue", 1s), ("warning", 3s), ("emergency", 5s)] {
@@ -209,7 +209,7 @@ test "calling again and again for a silent climber puts off no step, and ends no
   })
 }
 
-test "when two coordinators call for a check as the device answers, that answer counts" {
+test "when two coordinators order a spot check as the device answers, that answer counts" {
   with_server(() => {
     first = set_out("ann", 60, allowance: 0)
     log_in("second")
@@ -224,7 +224,7 @@ test "when two coordinators call for a check as the device answers, that answer 
     )
     expect one == "ok\n" and other == "ok\n"
 
-    // There's a new check only if a call came after the answer.
+    // There's a new check only if a spot check came after the answer.
     challenge = call("asker", hello("ann"))
     expect challenge?.nonce != first
     emergency_at = if challenge is none { at(210) } else { at(160) }
@@ -233,9 +233,9 @@ test "when two coordinators call for a check as the device answers, that answer 
   })
 }
 
-// ## A request from before the call
+// ## A request from before the spot check
 
-// The climber's request for eight hours is held up until after a call for a check.
+// The climber's request for eight hours is held up until after a spot check.
 fn hold_up_request(name: Str) -> Nonce {
   first = set_out(name, 4, allowance: 28_800)
   wait_until(1s)
@@ -245,7 +245,7 @@ fn hold_up_request(name: Str) -> Nonce {
   first
 }
 
-test "a request to a challenge that a call for a check found waiting is a plain answer" {
+test "a request to a challenge that a spot check found waiting is a plain answer" {
   with_server(() => {
     first = hold_up_request("rae")
     wait_until(2s)
@@ -256,19 +256,19 @@ test "a request to a challenge that a call for a check found waiting is a plain 
   })
 }
 
-test "a later challenge can start a rest, and so can the call's own, until another call finds it" {
+test "a later challenge can start a rest, and so can a spot check's, until another finds it" {
   with_server(() => {
     _ = hold_up_request("sam")
     expect_challenge("sam", 4s)
     expect request("sam", fetch_challenge("sam").nonce, 60) == 60
     wait_until(5s)
-    expect request("sam", call_for_check("sam"), 60) == 60
+    expect request("sam", spot_check("sam"), 60) == 60
     expect news("desk") == ["sam resting", "sam rest_over", "sam resting"]
 
     wait_until(6s)
-    nonce = call_for_check("sam")
+    nonce = spot_check("sam")
     wait_until(6.5s)
-    expect call_for_check("sam") == nonce
+    expect spot_check("sam") == nonce
     wait_until(7s)
     expect request("sam", nonce, 60) == 0
     expect_challenge("sam", 10s)
@@ -276,7 +276,7 @@ test "a later challenge can start a rest, and so can the call's own, until anoth
   })
 }
 
-test "once the challenge that a call for a check found has expired, the next can start a rest" {
+test "once the challenge that a spot check found has expired, the next can start a rest" {
   with_server(() => {
     first = set_out("yan", 4, allowance: 60)
     wait_until(1s)
@@ -292,7 +292,7 @@ test "once the challenge that a call for a check found has expired, the next can
   })
 }
 
-test "when a request and a call for a check race, the climber isn't left resting" {
+test "when a request and a spot check race, the climber isn't left resting" {
   with_server(() => {
     first = set_out("ann", 60, allowance: 600)
     (reply, _) = simulate(
@@ -308,13 +308,13 @@ test "when a request and a call for a check race, the climber isn't left resting
 
 // ## A climber who's resting
 
-test "a call for a check ends a rest, whose end is announced, and the steps count from then" {
+test "a spot check ends a rest, whose end is announced, and the steps count from then" {
   with_server(() => {
     first = set_out("ann", 2, allowance: 60)
     expect request("ann", first, 30) == 30
     expect news("desk") == ["ann resting"]
     wait_until(10s)
-    expect call_for_check("ann") != first
+    expect spot_check("ann") != first
     expect exchange("desk", "") == "event ann rest_over {at(10)}\n"
     expect ask("status") == "climber ann ok 2 {at(15)}\nok\n"
     expect call("relay", signed(:request(30), first, "ann")) is none
@@ -327,7 +327,7 @@ test "a call for a check ends a rest, whose end is announced, and the steps coun
   })
 }
 
-test "a grant that's still unsaved when a check is called for is never sent" {
+test "a grant that's still unsaved at a spot check is never sent" {
   with_server(() => {
     first = set_out("ann", 60, allowance: each(0, 600))
     set_disk_fault(:full)

@@ -209,6 +209,8 @@ pub fn Climber.grant_packet(self, name: Name, grant: Grant) -> Packet {
   packet.signed(:grant(grant.seconds), grant.nonce, name, @secret)
 }
 
+// ## Answers and requests for a rest
+
 pub fn Climber.has_signed(self, call: Packet) -> Bool { call.is_signed_with(@secret) }
 
 pub spec fn Climber.is_answered_by(self, call: Packet, now: Moment) -> Bool {
@@ -245,8 +247,17 @@ pub spec fn Climber.has_answered(self, before: Climber, call: Packet) -> Bool {
     }
 }
 
-// Returns whether the call counted as a sign of life.
-pub fn Climber.accept_answer(edit self, call: Packet, now: Moment) -> Bool {
+// What a request in answer to this challenge is granted. A plain answer has no grant.
+fn Climber.grant_for(self, call: Packet, challenge: Challenge) -> Grant? {
+  :request(wanted) = call.kind else return none
+  seconds = min(wanted, @allowance)
+  is_rest = challenge.can_start_rest and 1s * seconds > @interval
+  Grant { nonce: call.nonce, seconds: if is_rest { seconds } else { 0 } }
+}
+
+// Takes an answer or a request as a sign of life, and starts the rest if a request is granted one.
+// Returns false if the call doesn't count.
+pub fn Climber.check_in_or_start_rest(edit self, call: Packet, now: Moment) -> Bool {
   // The correct answer to the current challenge counts, and any other call changes nothing.
   claim result == (old self).is_answered_by(call, now)
   claim if not result { self == old self }
@@ -276,22 +287,15 @@ pub fn Climber.accept_answer(edit self, call: Packet, now: Moment) -> Bool {
   if call.kind is not :answer | :request(_) or call.nonce != challenge.nonce { return false }
   if not @has_signed(call) { return false }
 
+  grant = @grant_for(call, challenge)
+  rest_seconds = grant?.seconds else 0
+
   // An answer shows only that the climber was there at some time since the challenge was issued.
   // Counting from its arrival would let anyone who holds it back put off the emergency.
-  @due = challenge.issued + @interval
-  @stage = :ok
+  @due = challenge.issued + if rest_seconds > 0 { 1s * rest_seconds } else { @interval }
+  @stage = if rest_seconds > 0 { :resting } else { :ok }
   @challenge = none
-  @grant = none
-  if call.kind is :request(wanted) {
-    seconds = min(wanted, @allowance)
-    is_rest = challenge.can_start_rest and 1s * seconds > @interval
-    @grant = Grant { nonce: call.nonce, seconds: if is_rest { seconds } else { 0 } }
-    if is_rest {
-      @due = challenge.issued + 1s * seconds
-      @stage = :resting
-    }
-  }
-
+  @grant = grant
   true
 }
 

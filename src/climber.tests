@@ -39,16 +39,17 @@ fn challenged_climber() -> Climber {
 test "an answer counts once, and gains the same time however late it comes" {
   var ann = challenged_climber()
   now = start + each(0s, 29s, 1m - 1us)
-  expect ann.accept_answer(answer(1), now) and not ann.accept_answer(answer(1), now)
+  expect ann.check_in_or_start_rest(answer(1), now)
+    and not ann.check_in_or_start_rest(answer(1), now)
   expect ann.deadline(:emergency) == start + 210s
   expect not ann.needs_challenge(start + 1m - 1us) and ann.needs_challenge(start + 1m)
 }
 
 test "an answer is stale once its interval is over, even before the next challenge" {
   var ann = challenged_climber()
-  expect not ann.accept_answer(answer(1), start + 1m)
+  expect not ann.check_in_or_start_rest(answer(1), start + 1m)
   ann.issue_challenge(nonce(2), start + 1m)
-  expect not ann.accept_answer(answer(1), start + 1m)
+  expect not ann.check_in_or_start_rest(answer(1), start + 1m)
   expect ann.deadline(:emergency) == start + 150s
 }
 
@@ -62,8 +63,8 @@ test "a wrong call doesn't count, and doesn't use up the challenge" {
     Packet { ..packet.signed(:challenge, nonce(1), "ann", secret), kind: :answer },
     Packet { ..answer(2), nonce: nonce(1) },
   )
-  expect not ann.accept_answer(wrong, start) and ann == challenged_climber()
-  expect ann.accept_answer(answer(1), start)
+  expect not ann.check_in_or_start_rest(wrong, start) and ann == challenged_climber()
+  expect ann.check_in_or_start_rest(answer(1), start)
 }
 
 type Seconds = u8 where it <= 70
@@ -83,10 +84,10 @@ test "a climber's stage is the number of replies missed since the last answer" (
         if (now - start) % 1m == 0s { checks.push(Check { at: now }) }
       }
       :answer_latest => {
-        expect ann.accept_answer(answer(latest), now) == not checks[latest - 1].is_answered
+        expect ann.check_in_or_start_rest(answer(latest), now) == not checks[latest - 1].is_answered
         checks[latest - 1].is_answered = true
       }
-      :replay(number) => expect not ann.accept_answer(answer(Int(number) % latest), now)
+      :replay(number) => expect not ann.check_in_or_start_rest(answer(Int(number) % latest), now)
     }
 
     _ = ann.escalate(now)
@@ -111,7 +112,7 @@ test "a grant is the smaller of the request and the allowance, if that's over th
   )
   var ann = challenged_climber()
   ann.allow(u32(allowance))
-  expect ann.accept_answer(request(1, u32(wanted)), start + each(0s, 1m - 1us))
+  expect ann.check_in_or_start_rest(request(1, u32(wanted)), start + each(0s, 1m - 1us))
   expect ann.grant?.seconds == u32(granted) and (ann.stage is :resting) == (granted > 0)
   expect ann.due == start + 1s * max(granted, 60)
 }
@@ -119,7 +120,7 @@ test "a grant is the smaller of the request and the allowance, if that's over th
 fn resting_climber() -> Climber {
   var ann = challenged_climber()
   ann.allow(600)
-  expect ann.accept_answer(request(1, 600), start)
+  expect ann.check_in_or_start_rest(request(1, 600), start)
   ann
 }
 

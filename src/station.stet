@@ -633,7 +633,7 @@ pub fn Station.receive_answer(edit self, call: Packet, sender: net.Peer, now: Mo
   // A deadline may have passed since the last tick, and its step still has to be announced.
   escalate(edit climber, edit @feed, call.name, now)
   was_missing = climber.stage is not :ok
-  if not climber.accept_answer(call, now) { return }
+  if not climber.check_in_or_start_rest(call, now) { return }
 
   @contacts[call.name] = Contact { address: sender }
   mark_unsaved(edit @unsaved, call.name)

@@ -93,6 +93,9 @@ pub fn Climber.resting_until(self) -> Moment? {
   if @stage is :resting { @due } else { none }
 }
 
+// A rest that has run out is over, even while the stage is still `resting`.
+pub fn Climber.is_resting(self, now: Moment) -> Bool { @stage is :resting and now < @due }
+
 // ## Escalation
 
 // Checks are an interval apart, and a reply is missed half an interval after its check fell due.
@@ -299,7 +302,29 @@ pub fn Climber.check_in_or_start_rest(edit self, call: Packet, now: Moment) -> B
   true
 }
 
-// ## Ending a rest early
+// ## Checks that come early
+
+// Makes the next check due now, which ends any rest. Returns false if one is already due.
+pub fn Climber.bring_check_forward(edit self, now: Moment) -> Bool {
+  claim result == (now < old @due)
+
+  // Ending a rest isn't a sign of life, so no other stage changes.
+  claim self
+    == if not result {
+      old self
+    } else if old @stage is :resting {
+      Climber { ..old self, stage: :ok, due: now, grant: none }
+    } else {
+      Climber { ..old self, due: now, grant: none }
+    }
+
+  // Moving a check that's already due, as after a rest that has run out, would put off the steps.
+  if now >= @due { return false }
+  if @stage is :resting { @stage = :ok }
+  @due = now
+  @grant = none  // It only lasts until the next check is due.
+  true
+}
 
 // The nonce is the one that began this rest, so a call from an earlier rest can't end it.
 pub fn Climber.is_woken_by(self, call: Packet) -> Bool {
@@ -311,22 +336,6 @@ pub fn Climber.is_woken_by(self, call: Packet) -> Bool {
 
   call.kind is :wake and @grant?.nonce == call.nonce and @has_signed(call)
 }
-
-// Returns false if there's no rest to end. This isn't a sign of life, so a check is due at once.
-pub fn Climber.end_rest(edit self, now: Moment) -> Bool {
-  claim result == (old @stage is :resting and now < old @due)
-  claim self
-    == if result { Climber { ..old self, stage: :ok, due: now, grant: none } } else { old self }
-
-  // Once a rest has run out, ending it now would put off the steps.
-  if @stage is not :resting or now >= @due { return false }
-  @stage = :ok
-  @due = now
-  @grant = none
-  true
-}
-
-// ## Spot checks
 
 // What a spot check at `now` makes of a climber. A check is due, and has a challenge, which is
 // new unless there was a current one. That one can no longer start a rest. They aren't resting, and
@@ -350,16 +359,4 @@ pub fn Climber.rule_out_rest(edit self) {
     == (old @challenge).map(waiting => Challenge { ..waiting, can_start_rest: false })
 
   if edit @challenge is some(waiting) { waiting.can_start_rest = false }
-}
-
-// Returns false if nothing changes. A rest has to be ended first, so that its end is announced.
-pub fn Climber.bring_check_forward(edit self, now: Moment) -> Bool {
-  claim result == (old @stage is not :resting and now < old @due)
-  claim self == if result { Climber { ..old self, due: now, grant: none } } else { old self }
-
-  // Moving a check that's already due would put off the steps.
-  if @stage is :resting or now >= @due { return false }
-  @due = now
-  @grant = none  // It only lasts until the next check is due.
-  true
 }

@@ -137,6 +137,6 @@ test "a rest ends exactly on time, and so does each step after it" {
 
 test "a rest that has run out can't be ended, even before that's been noticed" {
   var ann = resting_climber()
-  expect not ann.end_rest(start + each(10m, 11m)) and ann == resting_climber()
-  expect ann.end_rest(start + 10m - 1us) and ann.due == start + 10m - 1us
+  expect not ann.bring_check_forward(start + each(10m, 11m)) and ann == resting_climber()
+  expect ann.bring_check_forward(start + 10m - 1us) and ann.due == start + 10m - 1us
 }

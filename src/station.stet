@@ -333,31 +333,36 @@ pub fn Station.wake(edit self, name: Name, now: Moment) -> Refusal? {
   }
 
   edit climber = @climbers.get(name) else return :unknown_name
-  if end_rest(edit climber, edit @feed, edit @unsaved, name, now) { none } else { :not_resting }
+  if not climber.is_resting(now) { return :not_resting }
+  bring_forward_and_announce(edit climber, edit @feed, edit @unsaved, name, now)
+  climber.issue_challenge(packet.random_nonce(), now)
+  none
 }
 
-fn end_rest(
+// Makes a check due now, unless one already is, and announces the end of any rest that this cuts
+// short. The caller sees to the challenge.
+fn bring_forward_and_announce(
   edit climber: Climber,
   edit feed: Feed,
   edit unsaved: Set<Name>,
   name: Name,
   now: Moment,
-) -> Bool {
+) {
   claim every other: Name {
     feed.stage_told(other)
-      == if result and other == name { Stage.ok } else { (old feed).stage_told(other) }
+      == if other == name and (old climber).is_resting(now) {
+        Stage.ok
+      } else {
+        (old feed).stage_told(other)
+      }
   }
 
-  if not climber.end_rest(now) { return false }
-  climber.issue_challenge(packet.random_nonce(), now)
-  announce(edit feed, now, name, :rest_over)
-  mark_unsaved(edit unsaved, name)
-  true
+  if climber.is_resting(now) { announce(edit feed, now, name, :rest_over) }
+  if climber.bring_check_forward(now) { mark_unsaved(edit unsaved, name) }
 }
 
-// Carries out a coordinator's `check`.
-// Brings the climber's next check forward to now, which ends any rest. If it's already due, its
-// challenge is just sent again, since a new one would void an answer that's on its way.
+// Carries out a coordinator's `check`. It brings the climber's next check forward to now, which
+// ends any rest, and has its challenge sent at once.
 pub fn Station.spot_check(edit self, name: Name, now: Moment) -> Refusal? {
   claim match (old @climbers).get(name) {
     some(before) =>
@@ -405,15 +410,19 @@ pub fn Station.spot_check(edit self, name: Name, now: Moment) -> Refusal? {
 
   edit climber = @climbers.get(name) else return :unknown_name
 
-  // A request may be on its way, from before whatever prompted this spot check.
-  climber.rule_out_rest()
-
   // A rest may have run out since the last tick, and there's no challenge until that's announced.
-  escalate(edit climber, edit @feed, name, now)
+  escalate_and_announce(edit climber, edit @feed, name, now)
   prove @feed.stage_told(name) == climber.stage
-  _ = end_rest(edit climber, edit @feed, edit @unsaved, name, now)
-  if climber.bring_check_forward(now) { mark_unsaved(edit @unsaved, name) }
-  if climber.needs_challenge(now) { climber.issue_challenge(packet.random_nonce(), now) }
+  bring_forward_and_announce(edit climber, edit @feed, edit @unsaved, name, now)
+
+  if climber.needs_challenge(now) {
+    climber.issue_challenge(packet.random_nonce(), now)
+  } else {
+    // The waiting challenge is kept, since a new one would void an answer that's on its way. But a
+    // request may be on its way too, from before whatever prompted this spot check.
+    climber.rule_out_rest()
+  }
+
   if edit @contacts.get(name) is some(contact) { contact.last_sent = none }
   none
 }
@@ -500,12 +509,12 @@ pub fn Station.tick(edit self, now: Moment) {
           + if _rest.has(other) { [] } else { (old self).steps_due(other, now) }
     }
 
-    escalate(edit climber, edit @feed, name, now)
+    escalate_and_announce(edit climber, edit @feed, name, now)
     if climber.needs_challenge(now) { climber.issue_challenge(packet.random_nonce(), now) }
   }
 }
 
-fn escalate(edit climber: Climber, edit feed: Feed, name: Name, now: Moment) {
+fn escalate_and_announce(edit climber: Climber, edit feed: Feed, name: Name, now: Moment) {
   claim climber.is_up_to_date(now)
   claim climber.stage == old climber.stage or now >= climber.deadline(climber.stage)
   claim climber == (old climber).as_of(now)
@@ -631,7 +640,7 @@ pub fn Station.receive_answer(edit self, call: Packet, sender: net.Peer, now: Mo
   edit climber = @climbers.get(call.name) else return
 
   // A deadline may have passed since the last tick, and its step still has to be announced.
-  escalate(edit climber, edit @feed, call.name, now)
+  escalate_and_announce(edit climber, edit @feed, call.name, now)
   was_missing = climber.stage is not :ok
   if not climber.check_in_or_start_rest(call, now) { return }
 
@@ -652,9 +661,9 @@ pub fn Station.receive_wake(edit self, call: Packet, now: Moment) {
   }
 
   edit climber = @climbers.get(call.name) else return
-  if climber.is_woken_by(call) {
-    _ = end_rest(edit climber, edit @feed, edit @unsaved, call.name, now)
-  }
+  if not climber.is_resting(now) or not climber.is_woken_by(call) { return }
+  bring_forward_and_announce(edit climber, edit @feed, edit @unsaved, call.name, now)
+  climber.issue_challenge(packet.random_nonce(), now)
 }
 
 // A current challenge goes out at once, and again after a tenth of an interval, or a minute if

@@ -45,8 +45,11 @@ pub locked port Base = Station {
   has_stopped,
 }
 
-// Where a climber's last counted answer came from, and when a challenge last went there.
-data Contact { address: net.Peer, last_sent: Moment? = none }
+// Where a climber's last counted answer came from, and when a challenge may next go there.
+data Contact { address: net.Peer, pace: Pace = :at_once }
+
+// After a send, the same challenge waits for a gap. An answer or a spot check ends that wait.
+type Pace = at_once | after_gap(last_sent: Moment)
 
 pub type Station {
   climbers: Map<Name, Climber> = Map(),
@@ -423,7 +426,7 @@ pub fn Station.spot_check(edit self, name: Name, now: Moment) -> Refusal? {
     climber.rule_out_rest()
   }
 
-  if edit @contacts.get(name) is some(contact) { contact.last_sent = none }
+  if edit @contacts.get(name) is some(contact) { contact.pace = :at_once }
   none
 }
 
@@ -670,7 +673,7 @@ pub fn Station.receive_wake(edit self, call: Packet, now: Moment) {
 // that's sooner.
 spec fn needs_sending(climber: Climber, contact: Contact, now: Moment) -> Bool {
   challenge = climber.current_challenge(now) else return false
-  sent = contact.last_sent else return true
+  :after_gap(sent) = contact.pace else return true
   sent < challenge.issued or now >= sent + min(climber.interval / 10, 1m)
 }
 
@@ -708,11 +711,11 @@ pub fn Station.challenges_to_send(edit self, now: Moment) -> List<(net.Peer, Pac
     climber = @climbers.get(name) else panic("a contact is removed with its climber")
     challenge = climber.current_challenge(now) else continue
     resend_gap = min(climber.interval / sends_per_interval, max_resend_gap)
-    if contact.last_sent is some(sent) and sent >= challenge.issued and now < sent + resend_gap {
+    if contact.pace is :after_gap(sent) and sent >= challenge.issued and now < sent + resend_gap {
       continue
     }
 
-    contact.last_sent = now
+    contact.pace = :after_gap(now)
     outgoing.push((contact.address, climber.challenge_packet(name, challenge)))
   }
 

@@ -168,7 +168,8 @@ That a reader asks only for announcements that exist. A bug there would end the 
 | In src/ | What's there |
 |-|-|
 | climber.stet | One climber's deadlines, challenges and rests |
-| station.stet, feed.stet | The shared state, and the announcements |
+| station.stet, station/ | The shared state, with a file for each of its jobs |
+| feed.stet | The announcements |
 | packet.stet, devices.stet | The datagrams, and the tasks that send and receive them |
 | terms.stet, commands.stet, coordinator.stet | The coordinators' protocol |
 | alarms.stet, steady_clock.stet | The timer, the announcements' log and the clock |

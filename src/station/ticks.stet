@@ -8,13 +8,19 @@ spec fn Station.steps_due(self, name: Name, now: Moment) -> [Announcement] {
 
 // Ends each rest, takes each step and issues each challenge that has come due.
 pub fn Station.tick(edit self, now: Moment) {
-  claim every name: Name { @emergency_at(name) == (old self).emergency_at(name) }
-  claim every _, climber in @climbers { climber.is_up_to_date(now) }
-
-  // No alarm is raised early.
-  claim every name, climber in @climbers {
-    climber.stage == (old @climbers).get(name)?.stage or now >= climber.deadline(climber.stage)
+  // Each climber is as time alone leaves them, so no emergency moves and no alarm is raised early.
+  // Nobody is added or removed.
+  claim every name: Name {
+    match (old @climbers).get(name) {
+      some(before) => @climbers.get(name) is some(after) and after.is_ticked(before, now)
+      none => not @climbers.has(name)
+    }
   }
+
+  claim @climbers.size == old @climbers.size and identical(@contacts, old @contacts)
+
+  // No step is late.
+  claim every _, climber in @climbers { climber.is_up_to_date(now) }
 
   // A rest that's still running has no challenge and no step.
   claim every name, before in old @climbers {
@@ -27,13 +33,6 @@ pub fn Station.tick(edit self, now: Moment) {
   claim every _, climber in @climbers {
     if climber.due <= now < now + 1s { climber.current_challenge(now) is not none }
   }
-
-  // No other challenge is touched, and nothing else changes but the stage.
-  claim every name, before in old @climbers {
-    @climbers.get(name) is some(after) and after.is_ticked(before, now)
-  }
-
-  claim @climbers.size == old @climbers.size and identical(@contacts, old @contacts)
 
   // Each step is announced once and in order, and nothing else is.
   claim (old @feed.history).is_prefix_of(@feed.history)

@@ -171,7 +171,8 @@ That a reader asks only for announcements that exist. A bug there would end the 
 | station.stet, station/ | The shared state, with a file for each of its jobs |
 | feed.stet | The announcements |
 | packet.stet, devices.stet | The datagrams, and the tasks that send and receive them |
-| terms.stet, commands.stet, coordinator.stet | The coordinators' protocol |
+| terms.stet, commands.stet, coordinator.stet, listings.stet | The coordinators' logins and commands, and the replies |
+| watchers.stet | A connection after `watch` |
 | alarms.stet, steady_clock.stet | The timer, the announcements' log and the clock |
 | log_queue.stet | The other lines that the alarms' core logs, on their way to a core that may wait |
 | saving.stet | The store, which follows the state in memory |

@@ -1,21 +1,18 @@
 // Handles one coordinator's connection. It starts with a login, and then each line is a command.
 import net
-import tasks
 import server/auth_throttle
 import server/config
 import server/listener
 import server/saved_state
 import ./commands { Command }
-import ./feed { Batch }
+import ./listings
 import ./saving
-import ./station { Base, Refusal, Standings }
-import ./steady_clock { Time }
+import ./station { Base, Refusal }
+import ./steady_clock
 import ./terms { Name }
+import ./watchers
 
 const max_line_size = 1_024
-const heartbeat_gap = 15s
-const refusal_gap = 1s
-const watcher_read_gap = 1ms
 
 pub const options: listener.Options = listener.Options {
   files_per_connection: 0,
@@ -97,9 +94,9 @@ fn run(edit connection: listener.Connection, command: Command) {
     :wake(name) => connection.send(reply_to_change(name, Base.wake(name, steady_clock.now())))
     :check(name) =>
       connection.send(reply_to_change(name, Base.spot_check(name, steady_clock.now())))
-    :status => send_standings(edit connection, Base.standings())
-    :history => send_history(edit connection)
-    :watch => watch(edit connection)
+    :status => listings.send_standings(edit connection, Base.standings())
+    :history => listings.send_history(edit connection)
+    :watch => watchers.keep_informed(edit connection)
   }
 }
 
@@ -109,116 +106,6 @@ fn reply_to_change(name: Name, refusal: Refusal?) -> Text {
 
   if refusal is some(reason) { return "error {reason.name}\n" }
   if saving.wait_until_saved(name) { "ok\n" } else { "unsaved\n" }
-}
-
-fn send_standings(edit connection: listener.Connection, standings: Standings) {
-  clock = Time.read()
-  for standing in standings.climbers.sorted_by(standing => standing.name) {
-    connection.send(commands.standing_line(standing, clock))
-  }
-
-  connection.send("ok\n")
-}
-
-fn send_batch(edit connection: listener.Connection, batch: Batch) {
-  clock = Time.read()
-  for announcement in batch.announcements {
-    connection.send(commands.announcement_line(announcement, clock))
-  }
-}
-
-fn send_history(edit connection: listener.Connection) {
-  claim before Base.announcements_from(number) {
-    if last Base.announcements_from returned batch {
-      last send_batch(batch: batch) returned _ and number == batch.next
-    } else {
-      number == 0
-    }
-  }
-
-  end = Base.next_announcement()
-  var next = 0
-  while next < end {
-    batch = Base.announcements_from(next)
-    if batch.lost > 0 { connection.send("lost {batch.lost}\n") }
-    send_batch(edit connection, batch)
-    next = batch.next
-  }
-
-  connection.send("ok\n")
-}
-
-// Sends where everyone stands, and returns the number of the announcement that follows.
-fn start_watching(edit connection: listener.Connection) -> Int {
-  standings = Base.standings()
-  send_standings(edit connection, standings)
-  standings.next
-}
-
-// Drops what a watcher has sent, and tells them so, unless they've only just been told.
-fn refuse_input(edit connection: listener.Connection, edit last_refused: MonotonicTime?) {
-  connection.skip(connection.buffered_size())
-  was_just_told = last_refused is some(told) and Clock.monotonic() < told + refusal_gap
-  if not was_just_told {
-    connection.send("error watching\n")
-    last_refused = Clock.monotonic()
-  }
-
-  // A wait for input that has already arrived lets no other task run, not even the timer's.
-  _ = tasks.sleep(watcher_read_gap)
-}
-
-// Returns false if it's time for a heartbeat. Refusing what the watcher sends doesn't put that off.
-fn wait_for_news(
-  edit connection: listener.Connection,
-  next: Int,
-  edit last_refused: MonotonicTime?,
-) -> Bool {
-  heartbeat_at = Clock.monotonic() + heartbeat_gap
-  while Base.next_announcement() <= next {
-    connection.mark_idle()
-    time_left = heartbeat_at - Clock.monotonic()
-    if time_left <= 0s { return false }
-    woken_by = connection.wait_for_input_or(
-      station.announced,
-      time_left,
-      () => Base.next_announcement() > next,
-    )
-    if woken_by is :input { refuse_input(edit connection, edit last_refused) }
-  }
-
-  true
-}
-
-// Sends where everyone stands, and then each announcement, until the connection ends.
-fn watch(edit connection: listener.Connection) {
-  // Each read carries on from the batch or the standings that were just sent, so nothing is skipped
-  // or repeated.
-  claim before Base.announcements_from(number) {
-    if last Base.announcements_from returned batch and batch.lost <= 0 {
-      last send_batch(batch: batch) returned _ and number == batch.next
-    } else {
-      last send_standings(_, standings) returned _ and number == standings.next
-    }
-  }
-
-  var next = start_watching(edit connection)
-  var last_refused: MonotonicTime? = none
-
-  loop {
-    // A heartbeat, so that a dead link can't pass for good news.
-    if not wait_for_news(edit connection, next, edit last_refused) { connection.send("alive\n") }
-
-    batch = Base.announcements_from(next)
-    if batch.lost > 0 {
-      // The lost ones may include an emergency, so start again from where everyone stands.
-      connection.send("lost {batch.lost}\n")
-      next = start_watching(edit connection)
-    } else {
-      send_batch(edit connection, batch)
-      next = batch.next
-    }
-  }
 }
 
 pub fn send_goodbye(socket: net.Conn, reason: listener.EndReason) {

@@ -1,4 +1,4 @@
-// What a watcher hears besides announcements: heartbeats, and the reply to anything they send.
+// What a watcher hears besides announcements: heartbeats, and the reminder for anything they send.
 // Times count from the registration, as in `at(3)`.
 import server/scenarios { checkpoint, wait, write_bytes }
 import ./scenes {
@@ -9,7 +9,7 @@ import ./timeline { at, set_out, wait_until }
 
 with scenarios
 
-const refusal = "error watching\n"
+const reminder = "error watching\n"
 const alive = "alive\n"
 
 // Vic has answered, and "console" is a second watcher.
@@ -19,14 +19,14 @@ fn set_out_and_watch() {
   _ = watch("console")
 }
 
-test "a command that's sent after `watch` is refused, and the announcements go on" {
+test "a command that's sent after `watch` gets only a reminder, and the announcements go on" {
   with_server(() => {
     set_out_and_watch()
     wait_until(1s)
-    expect exchange("console", "check vic\n") == refusal
+    expect exchange("console", "check vic\n") == reminder
     expect call("vic", hello("vic")) is none
     wait_until(3s)
-    expect exchange("console", "remove vic\n") == refusal
+    expect exchange("console", "remove vic\n") == reminder
     expect ask("status") == "climber vic ok 3600 {at(12_600)}\nok\n"
 
     expect send("office", "remove vic\n") == "ok\n"
@@ -36,19 +36,19 @@ test "a command that's sent after `watch` is refused, and the announcements go o
   })
 }
 
-test "a command that arrives together with `watch` is refused too" {
+test "a command that arrives together with `watch` gets one too" {
   with_server(() => {
     log_in("console")
-    expect send("console", "watch\ncheck vic\n") == "ok\n{refusal}"
+    expect send("console", "watch\ncheck vic\n") == "ok\n{reminder}"
   })
 }
 
-test "a watcher is refused again only once a second has passed" {
+test "a watcher is reminded again only once a second has passed" {
   with_server(() => {
     set_out_and_watch()
     wait_until(1s)
-    expect exchange("console", "\n") == refusal
-    (moment, reply) = each((1.99s, ""), (2.01s, refusal))
+    expect exchange("console", "\n") == reminder
+    (moment, reply) = each((1.99s, ""), (2.01s, reminder))
     wait_until(moment)
     expect exchange("console", "\n") == reply
     wait_until(10s)
@@ -59,10 +59,10 @@ test "a watcher is refused again only once a second has passed" {
 type Input = nothing | bytes(List<u8>) | command | long_line
 type Inputs = List<Input> where it.size <= 16
 
-test "whatever a watcher sends is refused, unless they were in the last second" (inputs: Inputs) {
+test "whatever a watcher sends gets a reminder, unless they've just had one" (inputs: Inputs) {
   with_server(() => {
     set_out_and_watch()
-    var refusals = List<Duration>()
+    var reminders = List<Duration>()
     for turn, input in inputs {
       sent: List<u8> = match input {
         :nothing => []
@@ -73,10 +73,10 @@ test "whatever a watcher sends is refused, unless they were in the last second" 
 
       moment = 1s + 300ms * turn
       wait_until(moment)
-      is_refused = not sent.is_empty() and refusals.all(earlier => moment - earlier > 1s)
-      if is_refused { refusals.push(moment) }
+      is_reminded = not sent.is_empty() and reminders.all(earlier => moment - earlier > 1s)
+      if is_reminded { reminders.push(moment) }
       reply = write_bytes("console", sent, 100ms)
-      expect reply.bytes() == (if is_refused { refusal } else { "" }) and not reply.is_closed()
+      expect reply.bytes() == (if is_reminded { reminder } else { "" }) and not reply.is_closed()
     }
 
     expect call("vic", hello("vic")) is none and exchange("desk", "") == ""
@@ -88,7 +88,7 @@ test "whatever a watcher sends is refused, unless they were in the last second" 
 test "a watcher hears from the server when there's no news, and can't run commands" {
   with_server(() => {
     expect watch("desk") == "ok\n"
-    expect send("desk", "status\n") == refusal
+    expect send("desk", "status\n") == reminder
     wait(6m)
     expect send("desk", "") == alive.repeat(24)
   })
@@ -103,7 +103,7 @@ test "a watcher who sends keep-alives of their own still hears from the server" 
       heard += exchange("desk", "\n")
     }
 
-    expect heard == [refusal, alive, refusal, alive, refusal, refusal, alive, refusal].join("")
+    expect heard == [reminder, alive, reminder, alive, reminder, reminder, alive, reminder].join("")
   })
 }
 
@@ -119,8 +119,8 @@ test "whatever a watcher sends, they get `alive` after each 15 seconds of silenc
     for at, turn in turns {
       match turn {
         :listen => {}
-        :send_line => expect exchange("desk", "status\n") == refusal
-        :send_part_of_line => expect exchange("desk", "x") == refusal
+        :send_line => expect exchange("desk", "status\n") == reminder
+        :send_part_of_line => expect exchange("desk", "x") == reminder
         :news => expect ask("register climber-{at} 3600 {secret}") == "ok\n"
       }
 

@@ -16,12 +16,12 @@ INTERVAL = 4
 
 class NoisyWatcher(Coordinator):
     def __init__(self):
-        self.refusals = []
+        self.reminders = []
         super().__init__()
 
     def next_line(self):
         while (line := super().next_line()) == "error watching":
-            self.refusals.append(time.monotonic())
+            self.reminders.append(time.monotonic())
         return line
 
 
@@ -55,7 +55,7 @@ def check_steps(noises):
 
     # Two lines can be read closer together than they were sent, so each is timed from the start.
     for watcher in noisy:
-        times = [heard - due for heard in watcher.refusals]
+        times = [heard - due for heard in watcher.reminders]
         assert len(times) >= 2 * INTERVAL and all(at >= n for n, at in enumerate(times)), times
 
 

@@ -5,7 +5,7 @@ import os
 import socket
 import time
 
-from harness import ADDRESS, Coordinator, check_in, expect_steps, rest, server, signed
+from harness import ADDRESS, Coordinator, check_in, expect_steps, hello, rest, server, signed
 
 INTERVAL = 2
 
@@ -30,7 +30,7 @@ with server() as process:
     assert desk.register("ann", INTERVAL) == "ok"
     answer = check_in("ann")
 
-    replays = [answer, signed(b"H", bytes(16), "ann"), signed(b"W", first, "bo")]
+    replays = [answer, hello("ann"), signed(b"W", first, "bo")]
     replays += [signed(b"R", nonce, "bo", 3600) for nonce in (first, second)]
     junk = [b"", os.urandom(56), answer[:-1], answer[:-32] + bytes(32), os.urandom(65_507)]
     attackers = [

@@ -1,4 +1,5 @@
 """Starts the built server for a script, and plays its coordinators and devices."""
+import concurrent.futures
 import contextlib
 import glob
 import hmac
@@ -14,6 +15,11 @@ PORT = int(os.environ["PORT"])
 ADDRESS = ("127.0.0.1", PORT)
 TOKEN = os.urandom(16).hex()
 SECRET = os.urandom(64)
+MAX_CLIMBERS = 10_000
+
+# In a datagram, the nonce follows "CCM1" and the kind, and the code comes last.
+NONCE = slice(5, 21)
+CODE_SIZE = 32
 
 
 def start(log):
@@ -67,35 +73,70 @@ class Coordinator:
         return name, event, time.monotonic()
 
 
+def longest_names(count):
+    """Returns that many names of the greatest length, in sorted order."""
+    return [f"{number:032}" for number in range(count)]
+
+
+def share_out(names, work, team_size=MAX_CLIMBERS // 50):
+    """Splits the names into teams, and returns `work(desk, team)` for each. Every team has a
+    coordinator of its own, and 50 of them work at once."""
+    teams = [names[at : at + team_size] for at in range(0, len(names), team_size)]
+    with concurrent.futures.ThreadPoolExecutor(50) as pool:
+        return list(pool.map(lambda team: work(Coordinator(), team), teams))
+
+
 def signed(kind, nonce, name, seconds=None):
     length = b"" if seconds is None else seconds.to_bytes(4, "big")
     body = b"CCM1" + kind + nonce + length + name.encode()
     return body + hmac.digest(SECRET, body, "sha256")
 
 
+def hello(name):
+    return signed(b"H", bytes(16), name)
+
+
+def nonce_in(packet):
+    return packet[NONCE]
+
+
+def name_in(challenge):
+    return challenge[NONCE.stop : -CODE_SIZE].decode()
+
+
+def fetch_nonce(device, name):
+    """Sends a hello from this socket, and returns the nonce of the challenge that comes back."""
+    device.sendto(hello(name), ADDRESS)
+    challenge = device.recv(128)
+    assert challenge == signed(b"C", nonce_in(challenge), name)
+    return nonce_in(challenge)
+
+
+def new_device(timeout=10):
+    device = socket.socket(type=socket.SOCK_DGRAM)
+    device.settimeout(timeout)
+    return device
+
+
 def call(datagram):
     """Sends a datagram from a new address, and returns the reply."""
-    with socket.socket(type=socket.SOCK_DGRAM) as device:
-        device.settimeout(10)
+    with new_device() as device:
         device.sendto(datagram, ADDRESS)
         return device.recv(128)
 
 
 def rest(name, wanted, granted):
     """Asks for a rest, waits for the grant, and returns the nonce."""
-    nonce = call(signed(b"H", bytes(16), name))[5:21]
+    with new_device() as device:
+        nonce = fetch_nonce(device, name)
     assert call(signed(b"R", nonce, name, wanted)) == signed(b"G", nonce, name, granted)
     return nonce
 
 
 def check_in(name):
     """Answers the climber's current challenge, and returns the answer."""
-    with socket.socket(type=socket.SOCK_DGRAM) as device:
-        device.settimeout(10)
-        device.sendto(signed(b"H", bytes(16), name), ADDRESS)
-        challenge = device.recv(128)
-        assert challenge == signed(b"C", challenge[5:21], name)
-        answer = signed(b"A", challenge[5:21], name)
+    with new_device() as device:
+        answer = signed(b"A", fetch_nonce(device, name), name)
         device.sendto(answer, ADDRESS)
         return answer
 
@@ -107,12 +148,10 @@ def answering(desk, name, interval):
     done = threading.Event()
 
     def keep_answering():
-        with socket.socket(type=socket.SOCK_DGRAM) as device:
-            device.settimeout(interval / 4)
+        with new_device(timeout=interval / 4) as device:
             while not done.is_set():
-                device.sendto(signed(b"H", bytes(16), name), ADDRESS)
                 with contextlib.suppress(socket.timeout):
-                    device.sendto(signed(b"A", device.recv(128)[5:21], name), ADDRESS)
+                    device.sendto(signed(b"A", fetch_nonce(device, name), name), ADDRESS)
 
     thread = threading.Thread(target=keep_answering)
     thread.start()

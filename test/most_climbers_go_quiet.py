@@ -2,19 +2,16 @@
 """The most climbers, with the longest names and secrets and the shortest interval, all go quiet.
 Meanwhile nobody reads the server's log, and one watcher has stopped reading too."""
 import collections
-import concurrent.futures
 import subprocess
 import time
 
-from harness import Coordinator, expect_steps, server
+from harness import MAX_CLIMBERS, Coordinator, expect_steps, longest_names, server, share_out
 
-MAX_CLIMBERS = 10_000
-names = [f"{number:032}" for number in range(MAX_CLIMBERS - 1)]
+names = longest_names(MAX_CLIMBERS - 1)
 
 
-def register_all(share):
-    desk = Coordinator()
-    for name in share:
+def register_team(desk, team):
+    for name in team:
         assert desk.register(name, 1) == "ok"
 
 
@@ -22,8 +19,7 @@ with server(log=subprocess.PIPE):
     asleep, watcher = Coordinator(), Coordinator()
     asleep.ask("watch")
     watcher.ask("watch")
-    with concurrent.futures.ThreadPoolExecutor(50) as pool:
-        list(pool.map(register_all, [names[start::50] for start in range(50)]))
+    share_out(names, register_team)
 
     events = collections.defaultdict(list)
     for _ in range(4 * len(names)):

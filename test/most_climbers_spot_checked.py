@@ -1,27 +1,26 @@
 #!/usr/bin/env -S python3 -B
-"""A spot check is ordered on the most climbers, with the longest names and interval. Each device gets
-its challenge without asking, and every spot check outlasts a crash."""
-import concurrent.futures
+"""A spot check is ordered on the most climbers, with the longest names and interval. Each device
+gets its challenge without asking, and every spot check outlasts a crash."""
 import datetime
-import socket
 import time
 
-from harness import ADDRESS, Coordinator, server, signed
+from harness import (
+    ADDRESS, MAX_CLIMBERS, Coordinator, fetch_nonce, longest_names, name_in, new_device, nonce_in,
+    server, share_out, signed,
+)
 
-MAX_CLIMBERS, YEAR, TEAM_SIZE = 10_000, 31_536_000, 40
-names = [f"{number:032}" for number in range(MAX_CLIMBERS)]
+YEAR = 31_536_000
+names = longest_names(MAX_CLIMBERS)
 
 
-def spot_check_team(team):
+def spot_check_team(desk, team):
     """A team's devices share an address. Returns how long the last challenge took to come."""
-    desk, answered = Coordinator(), {}
-    with socket.socket(type=socket.SOCK_DGRAM) as device:
-        device.settimeout(10)
+    answered = {}
+    with new_device() as device:
         device.connect(ADDRESS)
         for name in team:
             assert desk.register(name, YEAR) == "ok"
-            device.send(signed(b"H", bytes(16), name))
-            nonce = answered[name] = device.recv(128)[5:21]
+            nonce = answered[name] = fetch_nonce(device, name)
 
             # Unlike a plain answer, this has a reply to show that it counted.
             device.send(signed(b"R", nonce, name, 0))
@@ -32,16 +31,14 @@ def spot_check_team(team):
         ordered = time.monotonic()
         for _ in team:
             challenge = device.recv(128)
-            nonce, name = challenge[5:21], challenge[21:-32].decode()
+            nonce, name = nonce_in(challenge), name_in(challenge)
             assert challenge == signed(b"C", nonce, name) and nonce != answered.pop(name)
         return time.monotonic() - ordered
 
 
 with server():
     started = time.time()
-    teams = [names[at : at + TEAM_SIZE] for at in range(0, MAX_CLIMBERS, TEAM_SIZE)]
-    with concurrent.futures.ThreadPoolExecutor(50) as pool:
-        longest_wait = max(pool.map(spot_check_team, teams))
+    longest_wait = max(share_out(names, spot_check_team, team_size=40))
     print(f"{time.time() - started:.1f} s, and the longest wait was {longest_wait * 1000:.0f} ms")
     assert longest_wait < 1
 

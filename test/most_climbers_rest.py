@@ -1,36 +1,33 @@
 #!/usr/bin/env -S python3 -B
 """The most climbers, with the longest names, all take the longest rest. That outlasts a crash, and
 then each is woken."""
-import concurrent.futures
 import time
 
-from harness import Coordinator, call, expect_steps, rest, server, signed
+from harness import (
+    MAX_CLIMBERS, Coordinator, call, expect_steps, longest_names, rest, server, share_out, signed,
+)
 
-MAX_CLIMBERS, DAY = 10_000, 86_400
-names = [f"{number:032}" for number in range(MAX_CLIMBERS - 1)]
+DAY = 86_400
+names = longest_names(MAX_CLIMBERS - 1)
 nonces = {}
 
 
 def for_everyone(work):
-    def run(share):
-        desk = Coordinator()
-        for name in share:
-            work(desk, name)
-
     started = time.monotonic()
-    with concurrent.futures.ThreadPoolExecutor(50) as pool:
-        list(pool.map(run, [names[start::50] for start in range(50)]))
+    share_out(names, work)
     print(f"{work.__name__}: {time.monotonic() - started:.1f} s")
 
 
-def lie_down(desk, name):
-    assert desk.register(name, 3600) == "ok" and desk.ask(f"allow {name} {DAY}") == ["ok"]
-    nonces[name] = rest(name, 2**32 - 1, granted=DAY)
+def lie_down(desk, team):
+    for name in team:
+        assert desk.register(name, 3600) == "ok" and desk.ask(f"allow {name} {DAY}") == ["ok"]
+        nonces[name] = rest(name, 2**32 - 1, granted=DAY)
 
 
-def get_up(desk, name):
-    assert call(signed(b"R", nonces[name], name, 0)) == signed(b"G", nonces[name], name, DAY)
-    assert desk.ask(f"wake {name}") == ["ok"]
+def get_up(desk, team):
+    for name in team:
+        assert call(signed(b"R", nonces[name], name, 0)) == signed(b"G", nonces[name], name, DAY)
+        assert desk.ask(f"wake {name}") == ["ok"]
 
 
 with server():
